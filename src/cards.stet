@@ -1,0 +1,137 @@
+// A seat's track is what it shows at each cue. A card is the same thing as a fan reads it: a packet
+// of sheets, and only the cues at which something changes.
+import ./palette { Color }
+import ./sheets { Sheet }
+
+pub type Seconds = Decimal(1)
+pub type Side = front | back
+
+// One side of a sheet, which is named by its position in the packet.
+pub data Face { sheet: Size, side: Side }
+
+// From `cue` until the next step, hold up `face`, or keep the sheets down if it's none.
+pub data Step { cue: Size, face: Face? }
+
+pub data Card { packet: List<Sheet>, steps: List<Step> }
+
+pub fn color_on(packet: [Sheet], face: Face?) -> Color? {
+  raised = try face
+  sheet = try packet.get(raised.sheet)
+  match raised.side {
+    :front => sheet.front
+    :back => sheet.back
+  }
+}
+
+// What a fan holds up at `cue`, having started with the sheets down and obeyed each step so far.
+pub spec fn held(steps: [Step], cue: Int) -> Face? {
+  last = try steps.last()
+  if last.cue <= cue { last.face } else { held(steps[..steps.size - 1], cue) }
+}
+
+pub spec fn reproduces(card: Card, track: [Color?]) -> Bool {
+  every cue in 0..track.size { color_on(card.packet, held(card.steps, cue)) == track[cue] }
+}
+
+// Every face that the card calls for is a printed side of a sheet in its packet.
+pub spec fn is_supplied(card: Card) -> Bool {
+  every step in card.steps {
+    step.face is none or color_on(card.packet, step.face) is not none
+  }
+}
+
+pub spec fn changes_at(track: [Color?], cue: Int) -> Bool {
+  0 <= cue < track.size
+    and if cue == 0 { track[0] is not none } else { track[cue] != track[cue - 1] }
+}
+
+// The steps are in order, and each of them changes what the seat shows.
+pub spec fn lists_only_changes(steps: [Step], track: [Color?]) -> Bool {
+  (every step in steps { changes_at(track, step.cue) })
+    and every i in 1..steps.size { steps[i - 1].cue < steps[i].cue }
+}
+
+pub fn colors_in(track: [Color?]) -> List<Color> {
+  claim every shown in track {
+    if shown is some(color) { result.has(color) }
+  }
+
+  claim every color in result {
+    track.has(color) and result.count(other => other == color) == 1
+  }
+
+  var colors = List<Color>()
+  for shown in track {
+    if shown is some(color) and not colors.has(color) { colors.push(color) }
+  }
+
+  colors
+}
+
+fn face_of(packet: [Sheet], shown: Color?) -> Face? {
+  proved require if shown is some(color) { sheets.holds(packet, color) }
+  claim color_on(packet, result) == shown
+  claim (result is none) == (shown is none)
+
+  color = try shown
+  sheet = packet.find_where(each => each.has(color)) else panic("the packet holds the color")
+  Face { sheet, side: if packet[sheet].front == color { :front } else { :back } }
+}
+
+fn steps_for(track: [Color?], packet: [Sheet]) -> List<Step> {
+  proved require every shown in track {
+    if shown is some(color) { sheets.holds(packet, color) }
+  }
+
+  claim every cue in 0..track.size { color_on(packet, held(result, cue)) == track[cue] }
+  claim every step in result { step.face is none or color_on(packet, step.face) is not none }
+  claim lists_only_changes(result, track)
+
+  var steps = List<Step>(), showing: Color? = none
+  for cue, shown in track {
+    invariant if cue == 0 { showing is none } else { showing == track[cue - 1] }
+    invariant every step in steps { step.cue < cue }
+    invariant color_on(packet, held(steps, cue)) == showing
+    invariant every past in 0..cue { color_on(packet, held(steps, past)) == track[past] }
+    invariant lists_only_changes(steps, track)
+
+    if shown != showing { steps.push(Step { cue, face: face_of(packet, shown) }) }
+    showing = shown
+  }
+
+  steps
+}
+
+pub fn Card.new(track: [Color?], stock: [Sheet]) -> Card {
+  claim reproduces(result, track)
+  claim is_supplied(result)
+  claim lists_only_changes(result.steps, track)
+  claim result.packet.size == (colors_in(track).size + 1) / 2
+
+  packet = sheets.pack(colors_in(track), stock)
+  steps = steps_for(track, packet)
+  Card { packet, steps }
+}
+
+// Returns the cues of the first two steps that are less than `limit` apart. `times` has the time of
+// each cue.
+pub fn Card.first_rush(self, times: [Seconds], limit: Seconds) -> (Size, Size)? {
+  proved require every step in @steps { step.cue < times.size }
+  claim if result is none { keeps_pace(self, times, limit) }
+  claim if result is not none { not keeps_pace(self, times, limit) }
+
+  for i in 1..@steps.size {
+    (earlier, later) = (@steps[i - 1].cue, @steps[i].cue)
+    if times[later] - times[earlier] < limit { return (earlier, later) }
+  }
+
+  none
+}
+
+pub spec fn keeps_pace(card: Card, times: [Seconds], limit: Seconds) -> Bool {
+  every i in 1..card.steps.size {
+    card.steps[i - 1].cue < times.size
+      and card.steps[i].cue < times.size
+      and times[card.steps[i].cue].units - times[card.steps[i - 1].cue].units >= limit.units
+  }
+}
