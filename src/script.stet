@@ -1,0 +1,89 @@
+// What stand files and show files have in common: one statement to a line, made of words. Double
+// quotes make several words into one, and `//` starts a comment.
+import scan
+import unicode
+
+// A mistake in a file. It has no line if it's about the file as a whole.
+pub data Mistake { line: Int?, message: Text }
+
+// Numbers fit in 32 bits, so that the product of any two fits in an Int.
+const max_number = 2_147_483_647
+
+pub type Count = Int where 1 <= it <= max_number
+
+// A line that isn't blank, with the words that haven't been read yet.
+pub type Line { pub readonly number: Int, words: Deque<Text> }
+
+const blank = ascii_set(" \t")
+
+pub fn lines(text: Str) -> List<Line> {
+  var found = List<Line>()
+  for index, source in text.trim_prefix("\u{feff}").lines() {
+    line = split_line(index + 1, unicode.nfc(source))
+    if not line.is_done() { found.push(line) }
+  }
+
+  found
+}
+
+fn split_line(number: Int, source: Str) -> Line {
+  var line = Line { number, words: Deque() }
+  if source.chars.any(c => c != '\t' and c.is_unsafe_to_print()) {
+    fail line.mistake("the line has a control character in it")
+  }
+
+  var scanner = scan.new(source, scan.Comments { line: "//" })
+  while scanner.skip_to_token() is not none {
+    if scanner.eat("\"") {
+      quoted = scanner.eat_until('"')
+      if not scanner.eat("\"") { fail line.mistake("a closing quote is missing") }
+      if quoted.is_blank() { fail line.mistake("there's nothing between the quotes") }
+      line.words.push_back(quoted)
+    } else {
+      line.words.push_back(scanner.eat_until_one_of(blank))
+    }
+  }
+
+  line
+}
+
+pub fn Line.mistake(self, message: Str) -> Mistake { Mistake { line: @number, message } }
+
+pub fn Line.unexpected(self, wanted: Str, found: Str) -> Mistake {
+  @mistake("expected {wanted}, but found \"{found}\"")
+}
+
+pub fn Line.is_done(self) -> Bool { @words.is_empty() }
+
+// Reads the next word. `wanted` says what it's for, in case it's missing.
+pub fn Line.word(edit self, wanted: Str) -> Text {
+  @words.pop_front() else fail @mistake("expected {wanted}, but the line ends")
+}
+
+// Reads the next word as a value, which `parse` returns none for if it's not what's wanted.
+pub fn Line.value<T: Owned>(edit self, wanted: Str, parse: fn(Str) -> T?) -> T {
+  word = @word(wanted)
+  parse(word) else fail @unexpected(wanted, word)
+}
+
+pub fn Line.count(edit self, wanted: Str) -> Count {
+  @value("{wanted} from 1 to {max_number.with_commas()}", parse_count)
+}
+
+pub fn parse_count(word: Str) -> Count? { Count.of(try word.parse_digits(10)) }
+
+// Reads the next word if it's this keyword.
+pub fn Line.accept(edit self, keyword: Str) -> Bool {
+  is_next = @words.first() is some(word) and word == keyword
+  if is_next { _ = @words.pop_front() }
+  is_next
+}
+
+pub fn Line.keyword(edit self, keyword: Str) {
+  word = @word("\"{keyword}\"")
+  if word != keyword { fail @unexpected("\"{keyword}\"", word) }
+}
+
+pub fn Line.finish(self) {
+  if @words.first() is some(word) { fail @unexpected("the end of the line", word) }
+}
