@@ -1,0 +1,155 @@
+// A stand is a grid as it's seen from the pitch, in which only some spots have a seat.
+import ./script { Count, Line, Mistake }
+
+// Counted from 0, at the top left.
+pub data Spot { x: Int, y: Int }
+
+// The size of a grid, in seats and rows.
+pub data Extent { width: Int, height: Int }
+
+pub data Seat { number: Int, spot: Spot, is_usable: Bool = true }
+pub data Row { name: Text, seats: List<Seat> }
+
+// The rows are in order from the top, and their seats from the left.
+pub data Stand { name: Text, rows: List<Row>, extent: Extent }
+
+pub fn Stand.usable_seats(self) -> List<Seat> {
+  claim every row in @rows {
+    every seat in row.seats {
+      if seat.is_usable { result.has(seat) }
+    }
+  }
+
+  claim every seat in result { seat.is_usable }
+
+  @rows.flat_map(row => row.seats.filter(seat => seat.is_usable))
+}
+
+pub fn Stand.row_name(self, seat: Seat) -> Str { @rows[seat.spot.y].name }
+
+pub fn parse(text: Str) -> Stand {
+  var name: Text? = none, rows = Map<Text, List<Seat>>()
+  var lines = script.lines(text)
+  for edit line in lines {
+    match line.word("a statement") {
+      "stand" => {
+        if name is not none { fail line.mistake("the stand already has a name") }
+        name = line.word("the stand's name")
+      }
+      "row" => {
+        names: List<Text> = [line.word("the row's name")]
+        add_rows(edit rows, names, edit line)
+      }
+      "rows" => {
+        names = read_row_range(edit line)
+        add_rows(edit rows, names, edit line)
+      }
+      "unusable" => mark_unusable(edit rows, edit line)
+      other => fail line.unexpected("stand, row, rows or unusable", other)
+    }
+
+    line.finish()
+  }
+
+  var width = 0
+  for _, seats in rows {
+    for seat in seats { width = max(width, seat.spot.x + 1) }
+  }
+
+  stand = Stand {
+    name: name else fail Mistake { line: none, message: "a line such as `stand Norte` is missing" },
+    rows: rows.map((row_name, seats) => Row { name: row_name, seats }),
+    extent: Extent { width, height: rows.size },
+  }
+
+  if stand.usable_seats().is_empty() {
+    fail Mistake { line: none, message: "the stand has no usable seats" }
+  }
+
+  stand
+}
+
+fn add_rows(edit rows: Map<Text, List<Seat>>, names: [Text], edit line: Line) {
+  columns = read_columns(edit line)
+  for name in names {
+    if rows.has(name) { fail line.mistake("row {name} is described twice") }
+    y = rows.size
+    rows[name] = columns.map((number, x) => Seat { number, spot: Spot { x, y } })
+  }
+}
+
+// Reads a layout such as `gap 2 seats 10 aisle 2 seats 101-110`, and returns each seat's column by
+// its number.
+fn read_columns(edit line: Line) -> Map<Int, Int> {
+  var columns = Map<Int, Int>(), x = 0, last_number = 0
+  loop {
+    match line.word("seats, aisle or gap") {
+      "aisle" | "gap" => x += line.count("a width")
+      "seats" => {
+        numbers = line.value("a count such as 20, or numbers such as 101-120", word => {
+          count = script.parse_count(word) else return number_range(word)
+          sequence(last_number + 1, last_number + count)
+        })
+
+        for number in numbers {
+          if columns.has(number) { fail line.mistake("two seats have the number {number}") }
+          columns[number] = x
+          x += 1
+          last_number = number
+        }
+      }
+      other => fail line.unexpected("seats, aisle or gap", other)
+    }
+
+    if line.is_done() { return columns }
+  }
+}
+
+// Reads `row A seats 3 7-9` or `rows A-C seats 3`.
+fn mark_unusable(edit rows: Map<Text, List<Seat>>, edit line: Line) {
+  names: List<Text> = match line.word("row or rows") {
+    "row" => [line.word("the row's name")]
+    "rows" => read_row_range(edit line)
+    other => fail line.unexpected("row or rows", other)
+  }
+
+  line.keyword("seats")
+  var numbers = read_seat_numbers(edit line)
+  while not line.is_done() { numbers += read_seat_numbers(edit line) }
+  for name in names {
+    edit seats = rows.get(name) else fail line.mistake("there's no row {name} above this line")
+    for number in numbers {
+      edit seat = seats.first_where(each => each.number == number)
+        else fail line.mistake("row {name} has no seat {number}")
+      seat.is_usable = false
+    }
+  }
+}
+
+fn read_seat_numbers(edit line: Line) -> List<Int> {
+  line.value("a seat's number, or numbers such as 7-9", number_range)
+}
+
+fn read_row_range(edit line: Line) -> List<Text> {
+  line.value("rows such as 20-1 or A-F", word => {
+    numbers = number_range(word) else return letter_range(word)
+    numbers.map(number => "{number}")
+  })
+}
+
+// Reads `7`, `7-9` or `9-7`.
+fn number_range(word: Str) -> List<Int>? {
+  (first, last) = word.cut('-')
+  sequence(try script.parse_count(first), try script.parse_count(last else first))
+}
+
+fn letter_range(word: Str) -> List<Text>? {
+  [first, '-', last] = word.bytes else return none
+  if first is not 'A'..='Z' or last is not 'A'..='Z' { return none }
+  sequence(first, last).map(code => "{Char(u8(code))}")
+}
+
+// Counts up or down from `first` to `last`, inclusive.
+fn sequence(first: Int, last: Int) -> List<Int> {
+  List.filled_by((last - first).abs() + 1, i => first + i * (last - first).sign())
+}

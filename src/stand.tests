@@ -1,0 +1,54 @@
+// Draws each row with its seats' numbers, a dot for no seat and an x for an unusable one.
+fn sketch(text: Str) -> List<Text> {
+  stand = parse("stand Norte\n{text}")
+  stand.rows.map(row => {
+    var cells: List<Text> = List.filled(stand.extent.width, ".")
+    for seat in row.seats {
+      cells[seat.spot.x] = if seat.is_usable { "{seat.number}" } else { "x" }
+    }
+
+    "{row.name}: {cells.join(" ")}"
+  })
+}
+
+test "aisles, a walkway and rows of unequal length" {
+  expect sketch("rows C-B seats 2 aisle 1 seats 2\nrow walkway gap 5\nrow A gap 1 seats 2")
+    == ["C: 1 2 . 3 4", "B: 1 2 . 3 4", "walkway: . . . . .", "A: . 1 2 . ."]
+}
+
+test "seats keep the stadium's own numbers" {
+  expect sketch("rows 9-10 seats 3-1 aisle 1 seats 20-21 seats 1")
+    == ["9: 3 2 1 . 20 21 22", "10: 3 2 1 . 20 21 22"]
+}
+
+test "unusable seats keep their place and their number" {
+  expect sketch("rows 1-2 seats 5\nunusable row 1 seats 1 3-4\nunusable rows 1-2 seats 5")
+    == ["1: x 2 x x x", "2: 1 2 3 4 x"]
+}
+
+test "mistakes name their line" {
+  (text, message) = each(
+    ("row A seats 1", "row A is described twice"),
+    ("row B seats 2 seats 2-3", "two seats have the number 2"),
+    ("row B", "expected seats, aisle or gap, but the line ends"),
+    ("row B seats 0", `expected a count such as 20, or numbers such as 101-120, but found "0"`),
+    ("rows a-Z seats 1", `expected rows such as 20-1 or A-F, but found "a-Z"`),
+    ("unusable row B seats 1", "there's no row B above this line"),
+    ("unusable row A seats 3", "row A has no seat 3"),
+    ("stand Sul", "the stand already has a name"),
+    ("seat 3", `expected stand, row, rows or unusable, but found "seat"`),
+  )
+  _ = parse("stand Norte\nrow A seats 2\n{text}") catch e {
+    expect e == Mistake { line: 3, message }
+    return
+  }
+
+  panic("it was accepted")
+}
+
+expect parse("row A seats 1") fails Mistake { line: none, .. }
+
+expect parse("stand Norte\nrow A seats 1\nunusable row A seats 1") fails Mistake {
+  line: none,
+  message: "the stand has no usable seats",
+}
