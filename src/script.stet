@@ -47,6 +47,10 @@ fn split_line(number: Int, source: Str) -> Line {
   line
 }
 
+pub fn missing(example: Str) -> Mistake {
+  Mistake { line: none, message: "a line such as `{example}` is missing" }
+}
+
 pub fn Line.mistake(self, message: Str) -> Mistake { Mistake { line: @number, message } }
 
 pub fn Line.unexpected(self, wanted: Str, found: Str) -> Mistake {

@@ -57,7 +57,7 @@ pub fn parse(text: Str) -> Stand {
   }
 
   stand = Stand {
-    name: name else fail Mistake { line: none, message: "a line such as `stand Norte` is missing" },
+    name: name else fail script.missing("stand Norte"),
     rows: rows.map((row_name, seats) => Row { name: row_name, seats }),
     extent: Extent { width, height: rows.size },
   }

@@ -1,0 +1,49 @@
+// A picture is a stack of layers over the stand's whole grid. It knows nothing of aisles, so a
+// design keeps its proportions across them.
+import ./palette { Color, Palette }
+import ./script { Count, Line }
+import ./stand { Spot }
+
+pub type Slant = vertical | horizontal | diagonal
+
+pub data Stripes { slant: Slant, width: Count, paints: List<Color?> } where paints.size >= 2
+
+pub type Shape = fill(Color?) | stripes(Stripes)
+
+// `line` is where the show file draws it.
+pub data Layer { line: Int, shape: Shape }
+
+// The layers are in the order in which they're drawn, so the last is on top.
+pub data Picture { layers: List<Layer> = [] }
+
+pub fn Picture.color_at(self, spot: Spot) -> Color? {
+  top = try @layers.last()
+  top.shape.color_at(spot)
+}
+
+fn Shape.color_at(self, spot: Spot) -> Color? {
+  match self {
+    :fill(paint) => paint
+    :stripes(stripes) => stripes.paints[stripes.band_at(spot).floor_mod(stripes.paints.size)]
+  }
+}
+
+// Which stripe a spot is in, counted from 0.
+pub fn Stripes.band_at(self, spot: Spot) -> Int {
+  distance = match @slant {
+    :vertical => spot.x
+    :horizontal => spot.y
+    :diagonal => spot.x + spot.y
+  }
+
+  distance / @width
+}
+
+// Reads the rest of a line such as `stripes vertical 4 verde branco`.
+pub fn read_stripes(edit line: Line, colors: Palette) -> Stripes {
+  slant = line.value("vertical, horizontal or diagonal", word => Slant.from_name(word))
+  width = line.count("a width")
+  var paints = List<Color?>()
+  while paints.size < 2 or not line.is_done() { paints.push(colors.read_paint(edit line)) }
+  Stripes { slant, width, paints }
+}

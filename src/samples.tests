@@ -1,0 +1,40 @@
+// Helpers that several modules' tests share.
+import ./script { Mistake }
+import ./show { Show }
+import ./show_file
+import ./stand { Extent, Spot }
+
+// It has five lines, so a test's own lines start at 6.
+pub const heading = """
+  show Final
+  limit 2s
+  color V verde #008000
+  color B branco #ffffff
+  color A amarelo #ffdd00
+
+  """
+
+pub fn show_of(scenes: Str, width: Int, height: Int) -> Show {
+  show_file.parse(heading + scenes, Extent { width, height })
+}
+
+// Draws each cue of the design in the colors' letters, with a space between rows.
+pub fn frames(scenes: Str, width: Int, height: Int) -> List<Text> {
+  design = show_of(scenes, width, height)
+  var drawn: List<Text> = List.filled(design.cues.size, "")
+  for y in 0..height {
+    for x in 0..width {
+      for cue, shown in design.track(Spot { x, y }) {
+        if x == 0 and y > 0 { drawn[cue].add(" ") }
+        drawn[cue].push_char(shown.map(color => design.palette.inks[color].letter) else '.')
+      }
+    }
+  }
+
+  drawn
+}
+
+pub fn mistake_in(scenes: Str) -> Mistake? {
+  _ = show_of(scenes, 10, 10) catch e { return e }
+  none
+}

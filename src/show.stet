@@ -1,0 +1,41 @@
+// A show is a series of numbered cues, each of which says what the whole stand looks like until
+// the next. `Show.track` is the definition of the design that the cards have to reproduce.
+import ./cards { Seconds }
+import ./palette { Color, Palette }
+import ./picture { Picture }
+import ./stand { Extent, Spot }
+
+pub data Scene { name: Text, picture: Picture }
+
+pub type Effect =
+  | still  // The scene's picture.
+  | end    // Every sheet is down.
+
+// `scene` is a position in the show's scenes, and `line` is where the show file calls for the cue.
+pub data Cue { time: Seconds, scene: Size, effect: Effect, line: Int }
+
+pub data Show {
+  title: Text,
+  limit: Seconds,  // The least time between one fan's changes.
+  palette: Palette,
+  extent: Extent,
+  scenes: List<Scene>,
+  cues: List<Cue>,
+}
+
+// What the design shows at a spot, at each cue.
+pub fn Show.track(self, spot: Spot) -> List<Color?> {
+  claim result.size == @cues.size
+
+  by_scene = @scenes.map(scene => scene.picture.color_at(spot))
+  @cues.map(cue => cue.color_at(by_scene))
+}
+
+fn Cue.color_at(self, by_scene: [Color?]) -> Color? {
+  match @effect {
+    :still => by_scene[@scene]
+    :end => none
+  }
+}
+
+pub fn Show.times(self) -> List<Seconds> { @cues.map(cue => cue.time) }

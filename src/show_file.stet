@@ -1,0 +1,109 @@
+// Reads a show file. README.md describes its statements.
+import ./cards { Seconds }
+import ./palette { Palette }
+import ./picture { Layer, Picture, Shape }
+import ./script { Line, Mistake }
+import ./show { Cue, Effect, Scene, Show }
+import ./stand { Extent }
+
+// The show so far. `clock` is when the next cue would start.
+type Draft {
+  extent: Extent,
+  title: Text? = none,
+  limit: Seconds? = none,
+  palette: Palette = Palette(),
+  scenes: List<Scene> = [],
+  scene_line: Int = 0,
+  cues: List<Cue> = [],
+  clock: Seconds = 0,
+}
+
+// Reads a show for a stand of this extent.
+pub fn parse(text: Str, extent: Extent) -> Show {
+  var draft = Draft { extent }, lines = script.lines(text)
+  for edit line in lines {
+    draft.read_statement(edit line)
+    line.finish()
+  }
+
+  draft.finish()
+}
+
+fn Draft.read_statement(edit self, edit line: Line) {
+  match line.word("a statement") {
+    "show" => {
+      if @title is not none { fail line.mistake("the show already has a title") }
+      @title = line.word("the show's title")
+    }
+    "limit" => {
+      if @limit is not none { fail line.mistake("the show already has a limit") }
+      @limit = read_seconds(edit line)
+    }
+    "color" => @palette.declare(edit line)
+    "scene" => @start_scene(edit line)
+    "fill" => @draw(line.number, :fill(@palette.read_paint(edit line)))
+    "stripes" => @draw(line.number, :stripes(picture.read_stripes(edit line, @palette)))
+    "hold" => @hold(edit line)
+    other => fail line.unexpected("a statement such as scene, stripes or hold", other)
+  }
+}
+
+fn read_seconds(edit line: Line) -> Seconds {
+  line.value("a time above zero, such as 3s or 1.5s", parse_seconds)
+}
+
+fn parse_seconds(word: Str) -> Seconds? {
+  seconds = try Seconds.read(try word.strip_suffix("s"))
+  if seconds > 0 { seconds } else { none }
+}
+
+fn Draft.start_scene(edit self, edit line: Line) {
+  @check_scene_is_shown()
+  @scenes.push(Scene { name: line.word("the scene's name"), picture: Picture {} })
+  @scene_line = line.number
+}
+
+fn Draft.current_scene(self, line: Int) -> Size {
+  Size.of(@scenes.size - 1) else fail Mistake { line, message: "a `scene` line has to come first" }
+}
+
+fn Draft.is_scene_shown(self) -> Bool { @cues.last()?.scene == @scenes.size - 1 }
+
+fn Draft.check_scene_is_shown(self) {
+  if not @scenes.is_empty() and not @is_scene_shown() {
+    fail Mistake { line: @scene_line, message: "this scene is never shown: give it a `hold`" }
+  }
+}
+
+fn Draft.draw(edit self, line: Int, take shape: Shape) {
+  scene = @current_scene(line)
+  if @is_scene_shown() {
+    fail Mistake { line, message: "this scene is already showing: start a new one to draw more" }
+  }
+
+  @scenes[scene].picture.layers.push(Layer { line, shape })
+}
+
+fn Draft.hold(edit self, edit line: Line) {
+  length = read_seconds(edit line)
+  if @is_scene_shown() { @wait(line, length) } else { @add_cue(line, :still, length) }
+}
+
+fn Draft.add_cue(edit self, line: Line, effect: Effect, length: Seconds) {
+  scene = @current_scene(line.number)
+  @cues.push(Cue { time: @clock, scene, effect, line: line.number })
+  @wait(line, length)
+}
+
+fn Draft.wait(edit self, line: Line, length: Seconds) {
+  @clock = @clock.checked_add(length) else fail line.mistake("the show is too long to time")
+}
+
+fn Draft.finish(self) -> Show {
+  @check_scene_is_shown()
+  title = @title else fail script.missing("show Final")
+  limit = @limit else fail script.missing("limit 3s")
+  last = @cues.last() else fail script.missing("scene Listras")
+  cues = @cues + [Cue { ..last, time: @clock, effect: :end }]
+  Show { title, limit, palette: @palette, extent: @extent, scenes: @scenes, cues }
+}

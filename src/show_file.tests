@@ -1,0 +1,56 @@
+import ./samples { frames, mistake_in, show_of }
+
+test "stripes repeat their colors, and every show ends with the sheets down" {
+  expect frames("scene S\nstripes vertical 2 verde branco down\nhold 2s", 7, 1)
+    == ["VVBB..V", "......."]
+  expect frames("scene S\nstripes horizontal 1 verde branco\nhold 2s", 2, 3)[0] == "VV BB VV"
+  expect frames("scene S\nstripes diagonal 2 verde branco\nhold 2s", 4, 2)[0] == "VVBB VBBV"
+}
+
+test "a later layer covers an earlier one, and each scene starts empty" {
+  expect frames("scene S\nfill verde\nfill branco\nhold 2s\nscene T\nhold 2s", 1, 1)
+    == ["B", ".", "."]
+}
+
+test "holds add up" {
+  expect show_of("scene S\nhold 2s\nhold 1.5s\nscene T\nhold 4s", 1, 1).times() == [0, 3.5, 7.5]
+}
+
+test "mistakes name their line" {
+  (scenes, line, message) = each(
+    ("fill verde", 6, "a `scene` line has to come first"),
+    ("hold 2s", 6, "a `scene` line has to come first"),
+    ("scene S\nscene T", 6, "this scene is never shown: give it a `hold`"),
+    ("scene S\nhold 2s\nscene T", 8, "this scene is never shown: give it a `hold`"),
+    (
+      "scene S\nhold 2s\nfill verde",
+      8,
+      "this scene is already showing: start a new one to draw more",
+    ),
+    ("scene S\nfill roxo", 7, `expected a declared color, but found "roxo"`),
+    ("scene S\nfill verde branco", 7, `expected the end of the line, but found "branco"`),
+    ("scene S\nstripes vertical 2 verde", 7, "expected a declared color, but the line ends"),
+    (
+      "scene S\nhold 900000000000000000s\nhold 900000000000000000s",
+      8,
+      "the show is too long to time",
+    ),
+    ("limit 1s", 6, "the show already has a limit"),
+    ("color V vinho #800000", 6, "two colors have the letter V"),
+    ("color G verde #008000", 6, "two colors are named verde"),
+    ("color D down #008000", 6, `"down" means no sheet, so it can't name a color`),
+    ("color R roxo #80f", 6, `expected a color such as #0a7d3b, but found "#80f"`),
+  )
+  expect mistake_in(scenes) == Mistake { line, message }
+}
+
+test "a time is positive, in tenths of a second" {
+  expect parse_seconds(each("0s", "-1s", "2", "1.25s", "s")) is none
+}
+
+test "the limit has to be declared" {
+  expect parse("show S\nscene S\nhold 1s", Extent { width: 1, height: 1 }) fails Mistake {
+    line: none,
+    message: "a line such as `limit 3s` is missing",
+  }
+}
