@@ -1,0 +1,107 @@
+// Compiles a show for a stand: one card for each group of seats that show the same things.
+import ./cards { Card }
+import ./palette { Color }
+import ./sheets { Demand }
+import ./show { Show }
+import ./stand { Seat }
+
+// `card` is a position in the plan's cards.
+pub data Assignment { seat: Seat, card: Size }
+
+pub data Plan { cards: List<Card>, assignments: List<Assignment> }
+
+// The design has `seat` change at two cues that are closer than the limit. It's the first of
+// `seats` seats that are rushed like that.
+pub data TooFast { seat: Seat, earlier: Size, later: Size, seats: Int }
+
+pub fn compile(design: Show, seats: [Seat]) -> Plan {
+  // Every seat has a card, and following it reproduces the design there.
+  claim if succeeds {
+    result.assignments.size == seats.size and every i, given in result.assignments {
+      given.seat == seats[i]
+        and given.card < result.cards.size
+        and cards.reproduces(result.cards[given.card], design.track(given.seat.spot))
+    }
+  }
+
+  claim if succeeds {
+    every card in result.cards { cards.is_supplied(card) }
+  }
+
+  claim if succeeds {
+    every card in result.cards { cards.keeps_pace(card, design.times(), design.limit) }
+  }
+
+  (tracks, assignments) = group_by_track(design, seats)
+  stock = sheets.choose_stock(demands(tracks, assignments))
+  plan = Plan { cards: tracks.map(track => Card(track, stock)), assignments }
+  plan.check_pace(design)
+  plan
+}
+
+// Returns the different tracks, and which of them each seat has.
+fn group_by_track(design: Show, seats: [Seat]) -> (List<List<Color?>>, List<Assignment>) {
+  claim result.1.size == seats.size
+  claim every i, given in result.1 {
+    given.seat == seats[i]
+      and given.card < result.0.size
+      and result.0[given.card] == design.track(given.seat.spot)
+  }
+
+  claim every track in result.0 { track.size == design.cues.size }
+  claim every i in 0..result.0.size {
+    every j in 0..i { result.0[i] != result.0[j] }
+  }
+
+  var tracks = List<List<Color?>>(), positions = Map<List<Color?>, Size>()
+  var assignments = List<Assignment>()
+  for at, seat in seats {
+    invariant assignments.size == at
+    invariant every known, i in positions { i < tracks.size and tracks[i] == known }
+    invariant every i, known in tracks { positions.get(known) == i }
+    invariant every i, given in assignments {
+      given.seat == seats[i]
+        and given.card < tracks.size
+        and tracks[given.card] == design.track(given.seat.spot)
+    }
+
+    track = design.track(seat.spot)
+    card = positions.get(track) else tracks.size
+    if card == tracks.size {
+      positions[track] = card
+      tracks.push(track)
+    }
+
+    assignments.push(Assignment { seat, card })
+  }
+
+  (tracks, assignments)
+}
+
+fn demands(tracks: [List<Color?>], assignments: [Assignment]) -> List<Demand> {
+  colors_by_card = tracks.map(track => cards.colors_in(track).sorted())
+  var seats_by_colors = Map<List<Color>, Size>()
+  for given in assignments {
+    seats_by_colors.get_or_insert(colors_by_card[given.card], 0) += 1
+  }
+
+  seats_by_colors.map((colors, seats) => Demand { colors, seats })
+}
+
+fn Plan.check_pace(self, design: Show) {
+  proved require every card in @cards {
+    every step in card.steps { step.cue < design.cues.size }
+  }
+
+  claim succeeds == every card in @cards { cards.keeps_pace(card, design.times(), design.limit) }
+
+  times = design.times()
+  rushes = @cards.map(card => card.first_rush(times, design.limit))
+  for card, rush in rushes {
+    some((earlier, later)) = rush else continue
+    first =
+      @assignments.first_where(given => given.card == card) else panic("every card has a seat")
+    seats = @assignments.count(given => rushes[given.card] is not none)
+    fail TooFast { seat: first.seat, earlier, later, seats }
+  }
+}

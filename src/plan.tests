@@ -1,0 +1,46 @@
+import ./samples { show_of }
+
+fn plan_of(scenes: Str, layout: Str) -> Plan {
+  seating = stand.parse("stand Norte\n{layout}")
+  compile(show_of(scenes, seating.extent.width, seating.extent.height), seating.usable_seats())
+}
+
+test "seats with the same instructions share a card, and an aisle takes its share of the design" {
+  plan =
+    plan_of("scene S\nstripes vertical 1 verde branco\nhold 2s", "row A seats 2 aisle 1 seats 2")
+  expect plan.cards.size == 2
+  expect plan.assignments.map(given => given.card) == [0, 1, 1, 0]
+}
+
+const flash = """
+  scene S
+  fill verde
+  hold 2s
+  scene T
+  stripes vertical 1 verde branco
+  hold 1.9s
+  scene U
+  fill verde
+  hold 2s
+  """
+
+test "a design that rushes some seats is refused" {
+  expect plan_of(flash, "row A seats 4") fails TooFast {
+    seat: Seat { number: 2, .. },
+    earlier: 1,
+    later: 2,
+    seats: 2,
+  }
+}
+
+test "the limit is for each fan, so a quick cue is fine where nobody has to follow it" {
+  expect plan_of(flash, "row A seats 1 aisle 1 seats 2\nunusable row A seats 3").cards.size == 1
+}
+
+test "lowering the sheet at the end is a change too" {
+  expect plan_of("scene S\nfill verde\nhold 1s", "row A seats 1") fails TooFast {
+    earlier: 0,
+    later: 1,
+    ..,
+  }
+}
