@@ -3,6 +3,7 @@ import cli
 import io
 import system
 import ./cue_cards
+import ./packing
 import ./plan { Plan, TooFast }
 import ./script { Mistake }
 import ./show { Show }
@@ -12,7 +13,8 @@ import ./wording
 
 // Turns an animated design for a stand into a cue card and a packet of sheets for every seat.
 type Command =
-  | cards(stand: cli.File, show: cli.File)  // print the cue cards
+  | cards(stand: cli.File, show: cli.File)    // print the cue cards
+  | packing(stand: cli.File, show: cli.File)  // print the sheet totals and each row's packing list
 
 Command is cli.Cli
 
@@ -52,12 +54,19 @@ fn load(stand_path: cli.File, show_path: cli.File) -> Job {
 
 fn Job.cards(self) -> Text { cue_cards.as_text(@compiled, @design, @seating) }
 
+fn Job.packing(self) -> Text {
+  packing.print_order(@compiled, @design.palette)
+    + "\n"
+    + packing.row_lists(@compiled, @design.palette, @seating)
+}
+
 fn run(command: Command) {
   // Nothing is printed for a show that was refused.
   claim before io.with_stdout(_) { plan.compile returned _ }
 
   output = match command {
     :cards(stand_path, show_path) => load(stand_path, show_path).cards()
+    :packing(stand_path, show_path) => load(stand_path, show_path).packing()
   }
 
   io.with_stdout(add => add(output)) catch e {

@@ -60,6 +60,31 @@ test "cards" with scenarios {
   })
 }
 
+test "packing" with scenarios {
+  with_tool(() => {
+    expect output_of("packing stand show") == """
+      PRINT 5 sheets for 6 seats
+        3 x  verde/branco
+        2 x  branco/amarelo
+
+      ROW B: 3 sheets for 4 seats
+        2 x  verde/branco
+        1 x  branco/amarelo
+        seats 1-2  card 1  verde/branco
+        seat 3     card 2  branco/amarelo
+        seat 4     card 3  no sheets
+
+      ROW A: 2 sheets for 2 seats
+        1 x  verde/branco
+        1 x  branco/amarelo
+        seat 1  card 1  verde/branco
+        seat 3  card 2  branco/amarelo
+        unusable: 2
+
+      """
+  })
+}
+
 test "a show that's too fast prints no cards" with scenarios {
   with_tool(() => {
     write_file("show", samples.heading + small_scenes.replace("2.5s", "1.5s"))
