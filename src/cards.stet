@@ -113,6 +113,20 @@ pub fn Card.new(track: [Color?], stock: [Sheet]) -> Card {
   Card { packet, steps }
 }
 
+// What a fan who follows the card shows at `cue`.
+pub fn Card.color_at(self, cue: Size) -> Color? {
+  claim result == color_on(@packet, held(@steps, cue))
+
+  var holding: Face? = none
+  for at, step in @steps {
+    invariant holding == held(@steps[..at], cue)
+
+    if step.cue <= cue { holding = step.face }
+  }
+
+  color_on(@packet, holding)
+}
+
 // Returns the cues of the first two steps that are less than `limit` apart. `times` has the time of
 // each cue.
 pub fn Card.first_rush(self, times: [Seconds], limit: Seconds) -> (Size, Size)? {

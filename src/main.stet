@@ -5,6 +5,7 @@ import system
 import ./cue_cards
 import ./packing
 import ./plan { Plan, TooFast }
+import ./preview
 import ./script { Mistake }
 import ./show { Show }
 import ./show_file
@@ -13,8 +14,13 @@ import ./wording
 
 // Turns an animated design for a stand into a cue card and a packet of sheets for every seat.
 type Command =
-  | cards(stand: cli.File, show: cli.File)    // print the cue cards
-  | packing(stand: cli.File, show: cli.File)  // print the sheet totals and each row's packing list
+  | cards(stand: cli.File, show: cli.File)                    // print the cue cards
+  | packing(stand: cli.File, show: cli.File)                  // print totals and packing lists
+  | preview(stand: cli.File, show: cli.File, PreviewOptions)  // draw the stand at each cue
+
+data PreviewOptions {
+  svg: Bool,  // as a storyboard in color
+}
 
 Command is cli.Cli
 
@@ -60,6 +66,10 @@ fn Job.packing(self) -> Text {
     + packing.row_lists(@compiled, @design.palette, @seating)
 }
 
+fn Job.preview(self, options: PreviewOptions) -> Text {
+  if options.svg { preview.as_svg(@compiled, @design) } else { preview.as_text(@compiled, @design) }
+}
+
 fn run(command: Command) {
   // Nothing is printed for a show that was refused.
   claim before io.with_stdout(_) { plan.compile returned _ }
@@ -67,6 +77,7 @@ fn run(command: Command) {
   output = match command {
     :cards(stand_path, show_path) => load(stand_path, show_path).cards()
     :packing(stand_path, show_path) => load(stand_path, show_path).packing()
+    :preview(stand_path, show_path, options) => load(stand_path, show_path).preview(options)
   }
 
   io.with_stdout(add => add(output)) catch e {

@@ -85,6 +85,35 @@ test "packing" with scenarios {
   })
 }
 
+test "preview" with scenarios {
+  with_tool(() => {
+    expect output_of("preview stand show") == """
+      cue 1 at 0:00: Listras
+      VV B.
+       V B
+
+      cue 2 at 0:05: Faixas
+      BB A.
+       B A
+
+      cue 3 at 0:07.5: sheets down
+      .. ..
+       . .
+
+      """
+  })
+}
+
+test "the storyboard joins neighbors, but never across an aisle" with scenarios {
+  with_tool(() => {
+    write_file("show", samples.heading + "scene <Verde>\nfill verde\nhold 2s")
+    svg = output_of("preview stand show --svg")
+    expect svg.contains("cue 1 at 0:00: &lt;Verde&gt;")
+    expect svg.count("width='2' height='0.9' fill='#008000'") == 2
+    expect svg.count("width='1' height='0.9' fill='#008000'") == 2
+  })
+}
+
 test "a show that's too fast prints no cards" with scenarios {
   with_tool(() => {
     write_file("show", samples.heading + small_scenes.replace("2.5s", "1.5s"))

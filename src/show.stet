@@ -39,3 +39,11 @@ fn Cue.color_at(self, by_scene: [Color?]) -> Color? {
 }
 
 pub fn Show.times(self) -> List<Seconds> { @cues.map(cue => cue.time) }
+
+pub fn Show.describe(self, cue: Cue) -> Text {
+  scene = @scenes[cue.scene].name
+  match cue.effect {
+    :still => scene
+    :end => "sheets down"
+  }
+}
