@@ -4,12 +4,17 @@ import ./cards { Seconds }
 import ./palette { Color, Palette }
 import ./picture { Picture }
 import ./stand { Extent, Spot }
+import ./sweep { Edge }
 
 pub data Scene { name: Text, picture: Picture }
 
+pub data Wave { edge: Edge, width: Int, paint: Color? }
+
 pub type Effect =
-  | still  // The scene's picture.
-  | end    // Every sheet is down.
+  | still       // The scene's picture.
+  | wipe(Edge)  // The scene behind the edge, and the scene before it ahead.
+  | wave(Wave)  // A band that trails the edge, over the scene.
+  | end         // Every sheet is down.
 
 // `scene` is a position in the show's scenes, and `line` is where the show file calls for the cue.
 pub data Cue { time: Seconds, scene: Size, effect: Effect, line: Int }
@@ -28,12 +33,17 @@ pub fn Show.track(self, spot: Spot) -> List<Color?> {
   claim result.size == @cues.size
 
   by_scene = @scenes.map(scene => scene.picture.color_at(spot))
-  @cues.map(cue => cue.color_at(by_scene))
+  @cues.map(cue => cue.color_at(spot, @extent, by_scene))
 }
 
-fn Cue.color_at(self, by_scene: [Color?]) -> Color? {
+// `by_scene` has the spot's color in each scene's picture.
+fn Cue.color_at(self, spot: Spot, extent: Extent, by_scene: [Color?]) -> Color? {
   match @effect {
     :still => by_scene[@scene]
+    :wipe(edge) if edge.lead_over(spot, extent) >= 1 => by_scene[@scene]
+    :wipe(_) => if @scene == 0 { none } else { by_scene[@scene - 1] }
+    :wave(wave) if 1 <= wave.edge.lead_over(spot, extent) <= wave.width => wave.paint
+    :wave(_) => by_scene[@scene]
     :end => none
   }
 }
@@ -44,6 +54,8 @@ pub fn Show.describe(self, cue: Cue) -> Text {
   scene = @scenes[cue.scene].name
   match cue.effect {
     :still => scene
+    :wipe(_) => "wipe to {scene}"
+    :wave(_) => "wave over {scene}"
     :end => "sheets down"
   }
 }

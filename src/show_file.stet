@@ -2,9 +2,10 @@
 import ./cards { Seconds }
 import ./palette { Palette }
 import ./picture { Layer, Picture, Shape }
-import ./script { Line, Mistake }
-import ./show { Cue, Effect, Scene, Show }
+import ./script { Count, Line, Mistake }
+import ./show { Cue, Effect, Scene, Show, Wave }
 import ./stand { Extent }
+import ./sweep { Direction, Edge }
 
 // The show so far. `clock` is when the next cue would start.
 type Draft {
@@ -44,6 +45,8 @@ fn Draft.read_statement(edit self, edit line: Line) {
     "fill" => @draw(line.number, :fill(@palette.read_paint(edit line)))
     "stripes" => @draw(line.number, :stripes(picture.read_stripes(edit line, @palette)))
     "hold" => @hold(edit line)
+    "wipe" => @wipe(edit line)
+    "wave" => @wave(edit line)
     other => fail line.unexpected("a statement such as scene, stripes or hold", other)
   }
 }
@@ -87,6 +90,50 @@ fn Draft.draw(edit self, line: Int, take shape: Shape) {
 fn Draft.hold(edit self, edit line: Line) {
   length = read_seconds(edit line)
   if @is_scene_shown() { @wait(line, length) } else { @add_cue(line, :still, length) }
+}
+
+// An edge moves by `stride` seats or rows at each cue, and each cue lasts for `interval`.
+data Speed { stride: Count, interval: Seconds }
+
+fn read_speed(edit line: Line) -> Speed {
+  line.keyword("by")
+  stride = line.count("a distance")
+  line.keyword("every")
+  Speed { stride, interval: read_seconds(edit line) }
+}
+
+fn read_direction(edit line: Line) -> Direction {
+  line.value("right, left, down, up or outward", word => Direction.from_name(word))
+}
+
+// Reads the rest of a line such as `wipe right by 8 every 1s`.
+fn Draft.wipe(edit self, edit line: Line) {
+  if @is_scene_shown() {
+    fail line.mistake("this scene is already showing, so there's nothing to wipe to")
+  }
+
+  direction = read_direction(edit line)
+  speed = read_speed(edit line)
+  for step in 1..=direction.span(@extent).ceil_div(speed.stride) {
+    @add_cue(line, :wipe(Edge { direction, traveled: step * speed.stride }), speed.interval)
+  }
+}
+
+// Reads the rest of a line such as `wave right amarelo width 12 by 4 every 1s`.
+fn Draft.wave(edit self, edit line: Line) {
+  direction = read_direction(edit line)
+  paint = @palette.read_paint(edit line)
+  line.keyword("width")
+  width = line.count("a width")
+  speed = read_speed(edit line)
+  if speed.stride > width {
+    fail line.mistake("a wave that moves by more than its width would skip seats")
+  }
+
+  for step in 1..=(direction.span(@extent) + width).ceil_div(speed.stride) {
+    edge = Edge { direction, traveled: step * speed.stride }
+    @add_cue(line, :wave(Wave { edge, width, paint }), speed.interval)
+  }
 }
 
 fn Draft.add_cue(edit self, line: Line, effect: Effect, length: Seconds) {
