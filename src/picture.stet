@@ -1,5 +1,6 @@
 // A picture is a stack of layers over the stand's whole grid. It knows nothing of aisles, so a
 // design keeps its proportions across them.
+import ./figures { Figure, Stamp }
 import ./palette { Color, Palette }
 import ./script { Count, Line }
 import ./stand { Spot }
@@ -8,7 +9,7 @@ pub type Slant = vertical | horizontal | diagonal
 
 pub data Stripes { slant: Slant, width: Count, paints: List<Color?> } where paints.size >= 2
 
-pub type Shape = fill(Color?) | stripes(Stripes)
+pub type Shape = fill(Color?) | stripes(Stripes) | figure(Figure) | stamp(Stamp)
 
 // `line` is where the show file draws it.
 pub data Layer { line: Int, shape: Shape }
@@ -17,14 +18,28 @@ pub data Layer { line: Int, shape: Shape }
 pub data Picture { layers: List<Layer> = [] }
 
 pub fn Picture.color_at(self, spot: Spot) -> Color? {
-  top = try @layers.last()
-  top.shape.color_at(spot)
+  @layers[try @top_layer_at(spot)].shape.color_at(spot)
+}
+
+// The position of the layer that's seen at a spot.
+pub fn Picture.top_layer_at(self, spot: Spot) -> Size? {
+  @layers.find_last_where(layer => layer.shape.covers(spot))
+}
+
+fn Shape.covers(self, spot: Spot) -> Bool {
+  match self {
+    :fill(_) | :stripes(_) => true
+    :figure(figure) => figure.covers(spot)
+    :stamp(stamp) => stamp.color_at(spot) is not none
+  }
 }
 
 fn Shape.color_at(self, spot: Spot) -> Color? {
   match self {
     :fill(paint) => paint
     :stripes(stripes) => stripes.paints[stripes.band_at(spot).floor_mod(stripes.paints.size)]
+    :figure(figure) => figure.paint
+    :stamp(stamp) => stamp.color_at(spot)
   }
 }
 

@@ -34,6 +34,10 @@ pub fn frames(scenes: Str, width: Int, height: Int) -> List<Text> {
   drawn
 }
 
+pub fn picture_of(layers: Str, width: Int, height: Int) -> Text {
+  frames("scene S\n{layers}\nhold 2s", width, height)[0]
+}
+
 pub fn mistake_in(scenes: Str) -> Mistake? {
   _ = show_of(scenes, 10, 10) catch e { return e }
   none

@@ -16,11 +16,11 @@ pub type Line { pub readonly number: Int, words: Deque<Text> }
 
 const blank = ascii_set(" \t")
 
-pub fn lines(text: Str) -> List<Line> {
-  var found = List<Line>()
+pub fn lines(text: Str) -> Deque<Line> {
+  var found = Deque<Line>()
   for index, source in text.trim_prefix("\u{feff}").lines() {
     line = split_line(index + 1, unicode.nfc(source))
-    if not line.is_done() { found.push(line) }
+    if not line.is_done() { found.push_back(line) }
   }
 
   found

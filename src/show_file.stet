@@ -1,5 +1,6 @@
 // Reads a show file. README.md describes its statements.
 import ./cards { Seconds }
+import ./figures { Outline }
 import ./palette { Palette }
 import ./picture { Layer, Picture, Shape }
 import ./script { Count, Line, Mistake }
@@ -22,15 +23,16 @@ type Draft {
 // Reads a show for a stand of this extent.
 pub fn parse(text: Str, extent: Extent) -> Show {
   var draft = Draft { extent }, lines = script.lines(text)
-  for edit line in lines {
-    draft.read_statement(edit line)
+  loop {
+    var line = lines.pop_front() else break
+    draft.read_statement(edit line, edit lines)
     line.finish()
   }
 
   draft.finish()
 }
 
-fn Draft.read_statement(edit self, edit line: Line) {
+fn Draft.read_statement(edit self, edit line: Line, edit following: Deque<Line>) {
   match line.word("a statement") {
     "show" => {
       if @title is not none { fail line.mistake("the show already has a title") }
@@ -44,6 +46,13 @@ fn Draft.read_statement(edit self, edit line: Line) {
     "scene" => @start_scene(edit line)
     "fill" => @draw(line.number, :fill(@palette.read_paint(edit line)))
     "stripes" => @draw(line.number, :stripes(picture.read_stripes(edit line, @palette)))
+    "box" => @draw_figure(edit line, :box)
+    "oval" => @draw_figure(edit line, :oval)
+    "diamond" => @draw_figure(edit line, :diamond)
+    "art" => {
+      stamp = figures.read_art(edit line, edit following, @palette, @extent)
+      @draw(line.number, :stamp(stamp))
+    }
     "hold" => @hold(edit line)
     "wipe" => @wipe(edit line)
     "wave" => @wave(edit line)
@@ -85,6 +94,10 @@ fn Draft.draw(edit self, line: Int, take shape: Shape) {
   }
 
   @scenes[scene].picture.layers.push(Layer { line, shape })
+}
+
+fn Draft.draw_figure(edit self, edit line: Line, outline: Outline) {
+  @draw(line.number, :figure(figures.read_figure(edit line, outline, @palette, @extent)))
 }
 
 fn Draft.hold(edit self, edit line: Line) {

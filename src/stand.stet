@@ -30,7 +30,8 @@ pub fn Stand.row_name(self, seat: Seat) -> Str { @rows[seat.spot.y].name }
 pub fn parse(text: Str) -> Stand {
   var name: Text? = none, rows = Map<Text, List<Seat>>()
   var lines = script.lines(text)
-  for edit line in lines {
+  loop {
+    var line = lines.pop_front() else break
     match line.word("a statement") {
       "stand" => {
         if name is not none { fail line.mistake("the stand already has a name") }

@@ -1,0 +1,114 @@
+// Things that are drawn at a place on the stand: plain figures, and stamps made of pixels.
+import ./palette { Color, Palette }
+import ./script { Count, Line }
+import ./stand { Extent, Spot }
+
+// A rectangle, by its top left corner. It may reach beyond the stand.
+pub data Area { corner: Spot, extent: Extent }
+
+pub fn Area.has(self, spot: Spot) -> Bool {
+  0 <= spot.x - @corner.x < @extent.width and 0 <= spot.y - @corner.y < @extent.height
+}
+
+// Where a script puts a top left corner, counted from 1. With none, the thing is centered.
+pub data Position { column: Count? = none, row: Count? = none }
+
+// Reads `at 5 3` or `at center 3`, if it's there.
+pub fn read_position(edit line: Line) -> Position {
+  if not line.accept("at") { return Position {} }
+  column = read_coordinate(edit line, "center or a column")
+  row = read_coordinate(edit line, "center or a row")
+  Position { column, row }
+}
+
+fn read_coordinate(edit line: Line, wanted: Str) -> Count? {
+  if line.accept("center") { none } else { line.count(wanted) }
+}
+
+pub fn Position.corner_for(self, thing: Extent, grid: Extent) -> Spot {
+  Spot {
+    x: if @column is some(column) { column - 1 } else { (grid.width - thing.width) / 2 },
+    y: if @row is some(row) { row - 1 } else { (grid.height - thing.height) / 2 },
+  }
+}
+
+pub type Outline = box | oval | diamond
+pub data Figure { outline: Outline, area: Area, paint: Color? }
+
+// Whether the middle of the spot is within the outline.
+pub fn Figure.covers(self, spot: Spot) -> Bool {
+  if not @area.has(spot) { return false }
+
+  // Both offsets from the center are scaled so that the area's edges are at `radius`.
+  Extent { width, height } = @area.extent
+  across = i128((2 * (spot.x - @area.corner.x) + 1 - width).abs() * height)
+  down = i128((2 * (spot.y - @area.corner.y) + 1 - height).abs() * width)
+  radius = i128(width * height)
+  match @outline {
+    :box => true
+    :oval => across * across + down * down <= radius * radius
+    :diamond => across + down <= radius
+  }
+}
+
+// Reads the rest of a line such as `oval 20 12 azul at 5 3`.
+pub fn read_figure(edit line: Line, outline: Outline, colors: Palette, grid: Extent) -> Figure {
+  extent = Extent { width: line.count("a width"), height: line.count("a height") }
+  paint = colors.read_paint(edit line)
+  corner = read_position(edit line).corner_for(extent, grid)
+  Figure { outline, area: Area { corner, extent }, paint }
+}
+
+// Each pixel covers `scale` seats of `scale` rows, and one that's none is transparent. `name` is
+// what a warning calls the stamp.
+pub data Stamp { name: Text, corner: Spot, scale: Count, pixels: List<List<Color?>> }
+
+pub fn Stamp.color_at(self, spot: Spot) -> Color? {
+  row = try @pixels.get((spot.y - @corner.y).floor_div(@scale))
+  try row.get((spot.x - @corner.x).floor_div(@scale))
+}
+
+pub fn read_scale(edit line: Line) -> Count {
+  if line.accept("scale") { line.count("a scale") } else { 1 }
+}
+
+// Reads the rest of a line such as `art scale 2 at 5 3`, and the following lines up to `end`.
+pub fn read_art(
+  edit line: Line,
+  edit following: Deque<Line>,
+  colors: Palette,
+  grid: Extent,
+) -> Stamp {
+  scale = read_scale(edit line)
+  position = read_position(edit line)
+  var pixels = List<List<Color?>>()
+  loop {
+    var next = following.pop_front() else fail line.mistake("this art has no `end`")
+    word = next.word("a row of art")
+    if word == "end" {
+      next.finish()
+      break
+    }
+
+    pixels.push(parse_art_row(next, word, colors))
+    next.finish()
+  }
+
+  width = pixels.map(row => row.size).max() else fail line.mistake("this art is empty")
+  extent = Extent { width: width * scale, height: pixels.size * scale }
+  Stamp { name: "the art", corner: position.corner_for(extent, grid), scale, pixels }
+}
+
+fn parse_art_row(line: Line, word: Str, colors: Palette) -> List<Color?> {
+  var row = List<Color?>()
+  for letter in word.chars {
+    color = colors.inks.find_where(ink => ink.letter == letter)
+    if color is none and letter != '.' {
+      fail line.unexpected("colors' letters and dots, or `end`", word)
+    }
+
+    row.push(color)
+  }
+
+  row
+}

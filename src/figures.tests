@@ -1,0 +1,23 @@
+import ./samples { mistake_in, picture_of }
+import ./script { Mistake }
+
+expect picture_of("fill verde\nbox 2 1 branco at 2 1", 4, 2) == "VBBV VVVV"
+expect picture_of("fill verde\nbox 2 1 down at center 2", 4, 2) == "VVVV V..V"
+expect picture_of("diamond 5 5 verde", 5, 5) == "..V.. .VVV. VVVVV .VVV. ..V.."
+expect picture_of("oval 5 5 verde", 5, 5) == ".VVV. VVVVV VVVVV VVVVV .VVV."
+
+test "the largest figures don't overflow" {
+  outline = each(Outline.all).name
+  expect picture_of("{outline} 2147483647 2147483647 verde", 2, 1) == "VV"
+  expect picture_of("{outline} 2147483647 2147483647 verde at 2147483647 1", 2, 1) == ".."
+}
+
+test "art is scaled and centered, and its dots are transparent" {
+  expect picture_of("fill verde\nart scale 2\nA.\n.B\nend", 6, 4) == "VAAVVV VAAVVV VVVBBV VVVBBV"
+}
+
+expect mistake_in("scene S\nart\nVV") == Mistake { line: 7, message: "this art has no `end`" }
+expect mistake_in("scene S\nart\nend") == Mistake { line: 7, message: "this art is empty" }
+
+expect mistake_in("scene S\nart\nVX\nend")
+  == Mistake { line: 8, message: "expected colors' letters and dots, or `end`, but found \"VX\"" }
