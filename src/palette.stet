@@ -43,6 +43,9 @@ fn parse_hex(word: Str) -> Text? {
 
 // Reads a color's name, or `down`.
 pub fn Palette.read_paint(self, edit line: Line) -> Color? {
-  if line.accept(down) { return none }
+  if line.accept(down) { none } else { @read_color(edit line) }
+}
+
+pub fn Palette.read_color(self, edit line: Line) -> Color {
   line.value("a declared color", word => @inks.find_where(ink => ink.name == word))
 }

@@ -1,6 +1,7 @@
 // Reads a show file. README.md describes its statements.
 import ./cards { Seconds }
 import ./figures { Outline }
+import ./lettering
 import ./palette { Palette }
 import ./picture { Layer, Picture, Shape }
 import ./script { Count, Line, Mistake }
@@ -51,6 +52,9 @@ fn Draft.read_statement(edit self, edit line: Line, edit following: Deque<Line>)
     "diamond" => @draw_figure(edit line, :diamond)
     "art" => {
       stamp = figures.read_art(edit line, edit following, @palette, @extent)
+      @draw(line.number, :stamp(stamp))
+    }
+    "text" => for stamp in lettering.read_text(edit line, @palette, @extent) {
       @draw(line.number, :stamp(stamp))
     }
     "hold" => @hold(edit line)

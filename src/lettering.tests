@@ -1,0 +1,38 @@
+import ./samples { mistake_in, picture_of }
+import ./script { Mistake }
+
+test "every glyph is a rectangle, and no two look alike" {
+  for _, rows in font {
+    expect rows.size == letter_height and rows.all(row => row.size == rows[0].size)
+  }
+
+  expect Set.of(font.values()).size == font.size
+}
+
+test "the font covers Portuguese" {
+  for letter in "ABCDEFGHIJKLMNOPQRSTUVWXYZÁÀÂÃÉÊÍÓÔÕÚÜÇ0123456789".chars {
+    expect glyph_for(letter) is not none
+  }
+}
+
+test "accents go outside the letters, which stay in line" {
+  expect picture_of("text çãí verde at 1 4", 15, 12).replace(" ", "\n") == """
+    .......VV.V...V
+    ......V.VV...V.
+    ...............
+    .VVV...VVV..VVV
+    V...V.V...V..V.
+    V.....V...V..V.
+    V.....VVVVV..V.
+    V.....V...V..V.
+    V...V.V...V..V.
+    .VVV..V...V.VVV
+    ..V............
+    .VV............
+    """
+}
+
+expect picture_of("text - verde scale 2", 8, 4) == "........ .VVVVVV. .VVVVVV. ........"
+
+expect mistake_in("scene S\ntext a€ verde")
+  == Mistake { line: 7, message: "the font has no €: draw it as `art`" }
