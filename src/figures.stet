@@ -10,6 +10,10 @@ pub fn Area.has(self, spot: Spot) -> Bool {
   0 <= spot.x - @corner.x < @extent.width and 0 <= spot.y - @corner.y < @extent.height
 }
 
+pub fn Area.fits(self, grid: Extent) -> Bool {
+  0 <= @corner.x <= grid.width - @extent.width and 0 <= @corner.y <= grid.height - @extent.height
+}
+
 // Where a script puts a top left corner, counted from 1. With none, the thing is centered.
 pub data Position { column: Count? = none, row: Count? = none }
 
@@ -66,6 +70,20 @@ pub data Stamp { name: Text, corner: Spot, scale: Count, pixels: List<List<Color
 pub fn Stamp.color_at(self, spot: Spot) -> Color? {
   row = try @pixels.get((spot.y - @corner.y).floor_div(@scale))
   try row.get((spot.x - @corner.x).floor_div(@scale))
+}
+
+// Whether every pixel that isn't transparent is within the grid.
+pub fn Stamp.fits(self, grid: Extent) -> Bool {
+  extent = Extent { width: @scale, height: @scale }
+  for y, row in @pixels {
+    for x, pixel in row {
+      corner = Spot { x: @corner.x + x * @scale, y: @corner.y + y * @scale }
+      area = Area { corner, extent }
+      if pixel is not none and not area.fits(grid) { return false }
+    }
+  }
+
+  true
 }
 
 pub fn read_scale(edit line: Line) -> Count {

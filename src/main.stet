@@ -3,6 +3,7 @@ import cli
 import io
 import system
 import ./cue_cards
+import ./overview
 import ./packing
 import ./plan { Plan, TooFast }
 import ./preview
@@ -14,8 +15,10 @@ import ./wording
 
 // Turns an animated design for a stand into a cue card and a packet of sheets for every seat.
 type Command =
-  | cards(stand: cli.File, show: cli.File)                    // print the cue cards
-  | packing(stand: cli.File, show: cli.File)                  // print totals and packing lists
+  | plan(stand: cli.File, show: cli.File)  // print all of check, packing and cards
+  | check(stand: cli.File, show: cli.File)  // print the warnings and the list of cues
+  | cards(stand: cli.File, show: cli.File)  // print the cue cards
+  | packing(stand: cli.File, show: cli.File)  // print totals and packing lists
   | preview(stand: cli.File, show: cli.File, PreviewOptions)  // draw the stand at each cue
 
 data PreviewOptions {
@@ -58,6 +61,8 @@ fn load(stand_path: cli.File, show_path: cli.File) -> Job {
   Job { seating, design, compiled }
 }
 
+fn Job.overview(self) -> Text { overview.as_text(@compiled, @design, @seating) }
+
 fn Job.cards(self) -> Text { cue_cards.as_text(@compiled, @design, @seating) }
 
 fn Job.packing(self) -> Text {
@@ -75,6 +80,11 @@ fn run(command: Command) {
   claim before io.with_stdout(_) { plan.compile returned _ }
 
   output = match command {
+    :plan(stand_path, show_path) => {
+      job = load(stand_path, show_path)
+      [job.overview(), job.packing(), job.cards()].join("\n")
+    }
+    :check(stand_path, show_path) => load(stand_path, show_path).overview()
     :cards(stand_path, show_path) => load(stand_path, show_path).cards()
     :packing(stand_path, show_path) => load(stand_path, show_path).packing()
     :preview(stand_path, show_path, options) => load(stand_path, show_path).preview(options)

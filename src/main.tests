@@ -33,6 +33,38 @@ fn output_of(arguments: Str) -> Text {
   result.stdout
 }
 
+test "check" with scenarios {
+  with_tool(() => {
+    write_file(
+      "show",
+      samples.heading + small_scenes + "\nscene Ponto\nbox 1 1 verde at 3 1\nhold 60s",
+    )
+    expect output_of("check stand show") == """
+      SHOW Final, at Setor Norte
+      6 usable seats, 3 different cards, at least 2s between changes
+
+      WARNINGS: 3
+        line 7: in Listras, stripe 2 loses 2 of 4 spots (1 in an aisle, 1 on an unusable seat), from row B column 3
+        line 10: in Faixas, stripe 2 loses 2 of 4 spots (1 in an aisle, 1 on an unusable seat), from row B column 3
+        line 13: in Ponto, the box loses 1 of 1 spot (1 in an aisle), from row B column 3
+
+      CUES to call
+        1  0:00    Listras
+        2  0:05    Faixas
+        3  0:07.5  Ponto
+        4  1:07.5  sheets down
+
+      """
+  })
+}
+
+test "plan prints everything" with scenarios {
+  with_tool(() => {
+    parts = ["check", "packing", "cards"].map(command => output_of("{command} stand show"))
+    expect output_of("plan stand show") == parts.join("\n")
+  })
+}
+
 test "cards" with scenarios {
   with_tool(() => {
     expect output_of("cards stand show") == """
