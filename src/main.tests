@@ -178,3 +178,16 @@ test "a missing file or operand, and help" with scenarios {
     expect output_of("--help").contains("usage")
   })
 }
+
+const example_stand: Str = embed "../examples/norte.stand"
+const example_show: Str = embed "../examples/final.show"
+
+test "the example compiles" with scenarios {
+  with_tool(() => {
+    write_file("stand", example_stand)
+    write_file("show", example_show)
+    output = output_of("check stand show")
+    expect output.contains("3,978 usable seats, 212 different cards")
+    expect output.contains("WARNINGS: 4\n")
+  })
+}
