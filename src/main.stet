@@ -10,6 +10,7 @@ import ./preview
 import ./script { Mistake }
 import ./show { Show }
 import ./show_file
+import ./slips
 import ./stand { Stand }
 import ./wording
 
@@ -17,9 +18,13 @@ import ./wording
 type Command =
   | plan(stand: cli.File, show: cli.File)  // print all of check, packing and cards
   | check(stand: cli.File, show: cli.File)  // print the warnings and the list of cues
-  | cards(stand: cli.File, show: cli.File)  // print the cue cards
+  | cards(stand: cli.File, show: cli.File, CardOptions)  // print the cue cards
   | packing(stand: cli.File, show: cli.File)  // print totals and packing lists
   | preview(stand: cli.File, show: cli.File, PreviewOptions)  // draw the stand at each cue
+
+data CardOptions {
+  html: Bool = false,  // as a page to print and cut up, with a copy for each seat
+}
 
 data PreviewOptions {
   svg: Bool,  // as a storyboard in color
@@ -63,7 +68,13 @@ fn load(stand_path: cli.File, show_path: cli.File) -> Job {
 
 fn Job.overview(self) -> Text { overview.as_text(@compiled, @design, @seating) }
 
-fn Job.cards(self) -> Text { cue_cards.as_text(@compiled, @design, @seating) }
+fn Job.cards(self, options: CardOptions) -> Text {
+  if options.html {
+    slips.as_html(@compiled, @design, @seating)
+  } else {
+    cue_cards.as_text(@compiled, @design, @seating)
+  }
+}
 
 fn Job.packing(self) -> Text {
   packing.print_order(@compiled, @design.palette)
@@ -82,10 +93,10 @@ fn run(command: Command) {
   output = match command {
     :plan(stand_path, show_path) => {
       job = load(stand_path, show_path)
-      [job.overview(), job.packing(), job.cards()].join("\n")
+      [job.overview(), job.packing(), job.cards(CardOptions {})].join("\n")
     }
     :check(stand_path, show_path) => load(stand_path, show_path).overview()
-    :cards(stand_path, show_path) => load(stand_path, show_path).cards()
+    :cards(stand_path, show_path, options) => load(stand_path, show_path).cards(options)
     :packing(stand_path, show_path) => load(stand_path, show_path).packing()
     :preview(stand_path, show_path, options) => load(stand_path, show_path).preview(options)
   }

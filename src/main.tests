@@ -92,6 +92,24 @@ test "cards" with scenarios {
   })
 }
 
+// The words of a page, without its tags.
+fn visible(html: Str) -> Text {
+  pieces = html.split('<').map(piece => piece.cut('>').1 else piece)
+  pieces.join(" ").words().list().join(" ")
+}
+
+test "the printable page has a slip for each usable seat" with scenarios {
+  with_tool(() => {
+    page = output_of("cards stand show --html")
+    expect page.count("<article>") == 6
+    expect visible(page).ends_with(
+      "row A · seat 3 · CARD 2 sheet 1: branco / amarelo cue 1 0:00 raise branco sheet 1 "
+        + "cue 2 0:05 flip to amarelo sheet 1 cue 3 0:07.5 lower"
+    )
+    expect page.count("fill='#ffdd00'/></svg> amarelo") == page.count("amarelo")
+  })
+}
+
 test "packing" with scenarios {
   with_tool(() => {
     expect output_of("packing stand show") == """
