@@ -5,6 +5,7 @@ import system
 import ./cue_cards
 import ./overview
 import ./packing
+import ./phrases { Language }
 import ./plan { Plan, TooFast }
 import ./preview
 import ./script { Mistake }
@@ -23,8 +24,11 @@ type Command =
   | preview(stand: cli.File, show: cli.File, PreviewOptions)  // draw the stand at each cue
 
 data CardOptions {
-  html: Bool = false,  // as a page to print and cut up, with a copy for each seat
+  html: Bool = false,        // as a page to print and cut up, with a copy for each seat
+  language: Language = :en,  // the language of the cards
 }
+
+CardOptions is cli.Cli { language as "--lang" }
 
 data PreviewOptions {
   svg: Bool,  // as a storyboard in color
@@ -70,9 +74,9 @@ fn Job.overview(self) -> Text { overview.as_text(@compiled, @design, @seating) }
 
 fn Job.cards(self, options: CardOptions) -> Text {
   if options.html {
-    slips.as_html(@compiled, @design, @seating)
+    slips.as_html(@compiled, @design, @seating, options.language)
   } else {
-    cue_cards.as_text(@compiled, @design, @seating)
+    cue_cards.as_text(@compiled, @design, @seating, options.language)
   }
 }
 

@@ -110,6 +110,22 @@ test "the printable page has a slip for each usable seat" with scenarios {
   })
 }
 
+test "cards in Portuguese" with scenarios {
+  with_tool(() => {
+    expect output_of("cards stand show --lang pt").starts_with("""
+      CARTÃO 1 (3 assentos)
+      fileira B: 1-2
+      fileira A: 1
+      folha 1: verde/branco
+        sinal 1  0:00    levante    verde   folha 1
+        sinal 2  0:05    vire para  branco  folha 1
+        sinal 3  0:07.5  abaixe
+      """)
+    expect visible(output_of("cards stand show --lang pt --html"))
+      .contains("fileira B · assento 4 · CARTÃO 3 Nada para levantar. Cante!")
+  })
+}
+
 test "packing" with scenarios {
   with_tool(() => {
     expect output_of("packing stand show") == """
