@@ -149,3 +149,42 @@ pub spec fn keeps_pace(card: Card, times: [Seconds], limit: Seconds) -> Bool {
       and times[card.steps[i].cue].units - times[card.steps[i - 1].cue].units >= limit.units
   }
 }
+
+// Any two changes in what a seat shows are at least `limit` apart.
+pub spec fn is_unhurried(track: [Color?], times: [Seconds], limit: Seconds) -> Bool {
+  every later in 0..times.size {
+    every earlier in 0..later {
+      if changes_at(track, earlier) and changes_at(track, later) {
+        times[later].units - times[earlier].units >= limit.units
+      }
+    }
+  }
+}
+
+pub proof fn pace_spares_the_fan(card: Card, track: [Color?], times: [Seconds], limit: Seconds) {
+  require reproduces(card, track), lists_only_changes(card.steps, track)
+  require keeps_pace(card, times, limit), limit > 0, times.size == track.size
+  claim is_unhurried(track, times, limit)
+
+  prove every cue in 0..track.size {
+    if changes_at(track, cue) {
+      any step in card.steps { step.cue == cue }
+    }
+  } by {
+    only_steps_change_faces(card.steps, cue)
+  }
+
+  prove every j in 0..card.steps.size {
+    every i in 0..j {
+      card.steps[i].cue < card.steps[j].cue
+        and times[card.steps[j].cue].units - times[card.steps[i].cue].units >= limit.units
+    }
+  }
+}
+
+proof fn only_steps_change_faces(steps: [Step], cue: Int) {
+  claim held(steps, -1) is none
+  claim held(steps, cue) == held(steps, cue - 1) or any step in steps { step.cue == cue }
+
+  if steps.size > 0 { only_steps_change_faces(steps[..steps.size - 1], cue) }
+}

@@ -32,10 +32,41 @@ pub fn compile(design: Show, seats: [Seat]) -> Plan {
     every card in result.cards { cards.keeps_pace(card, design.times(), design.limit) }
   }
 
+  // The same limit, without looking at the cards: no seat ever changes twice within it.
+  claim if succeeds {
+    every seat in seats {
+      cards.is_unhurried(design.track(seat.spot), design.times(), design.limit)
+    }
+  }
+
+  // Seats share a card exactly if they show the same things.
+  claim if succeeds {
+    every a in result.assignments {
+      every b in result.assignments {
+        (a.card == b.card) == (design.track(a.seat.spot) == design.track(b.seat.spot))
+      }
+    }
+  }
+
+  // No card has a needless step, and no packet a needless sheet.
+  claim if succeeds {
+    every given in result.assignments {
+      cards.lists_only_changes(result.cards[given.card].steps, design.track(given.seat.spot))
+        and result.cards[given.card].packet.size
+          == (cards.colors_in(design.track(given.seat.spot)).size + 1) / 2
+    }
+  }
+
   (tracks, assignments) = group_by_track(design, seats)
   stock = sheets.choose_stock(demands(tracks, assignments))
   plan = Plan { cards: tracks.map(track => Card(track, stock)), assignments }
   plan.check_pace(design)
+  prove every i in 0..tracks.size {
+    cards.is_unhurried(tracks[i], design.times(), design.limit)
+  } by {
+    cards.pace_spares_the_fan(plan.cards[i], tracks[i], design.times(), design.limit)
+  }
+
   plan
 }
 

@@ -6,6 +6,8 @@ import ./picture { Picture }
 import ./stand { Extent, Spot }
 import ./sweep { Edge }
 
+pub type Interval = Seconds where it > 0
+
 pub data Scene { name: Text, picture: Picture }
 
 pub data Wave { edge: Edge, width: Int, paint: Color? }
@@ -21,7 +23,7 @@ pub data Cue { time: Seconds, scene: Size, effect: Effect, line: Int }
 
 pub data Show {
   title: Text,
-  limit: Seconds,  // The least time between one fan's changes.
+  limit: Interval,  // The least time between one fan's changes.
   palette: Palette,
   extent: Extent,
   scenes: List<Scene>,

@@ -5,7 +5,7 @@ import ./lettering
 import ./palette { Palette }
 import ./picture { Layer, Picture, Shape }
 import ./script { Count, Line, Mistake }
-import ./show { Cue, Effect, Scene, Show, Wave }
+import ./show { Cue, Effect, Interval, Scene, Show, Wave }
 import ./stand { Extent }
 import ./sweep { Direction, Edge }
 
@@ -13,7 +13,7 @@ import ./sweep { Direction, Edge }
 type Draft {
   extent: Extent,
   title: Text? = none,
-  limit: Seconds? = none,
+  limit: Interval? = none,
   palette: Palette = Palette(),
   scenes: List<Scene> = [],
   scene_line: Int = 0,
@@ -64,11 +64,11 @@ fn Draft.read_statement(edit self, edit line: Line, edit following: Deque<Line>)
   }
 }
 
-fn read_seconds(edit line: Line) -> Seconds {
+fn read_seconds(edit line: Line) -> Interval {
   line.value("a time above zero, such as 3s or 1.5s", parse_seconds)
 }
 
-fn parse_seconds(word: Str) -> Seconds? {
+fn parse_seconds(word: Str) -> Interval? {
   seconds = try Seconds.read(try word.strip_suffix("s"))
   if seconds > 0 { seconds } else { none }
 }
@@ -110,7 +110,7 @@ fn Draft.hold(edit self, edit line: Line) {
 }
 
 // An edge moves by `stride` seats or rows at each cue, and each cue lasts for `interval`.
-data Speed { stride: Count, interval: Seconds }
+data Speed { stride: Count, interval: Interval }
 
 fn read_speed(edit line: Line) -> Speed {
   line.keyword("by")
@@ -153,13 +153,13 @@ fn Draft.wave(edit self, edit line: Line) {
   }
 }
 
-fn Draft.add_cue(edit self, line: Line, effect: Effect, length: Seconds) {
+fn Draft.add_cue(edit self, line: Line, effect: Effect, length: Interval) {
   scene = @current_scene(line.number)
   @cues.push(Cue { time: @clock, scene, effect, line: line.number })
   @wait(line, length)
 }
 
-fn Draft.wait(edit self, line: Line, length: Seconds) {
+fn Draft.wait(edit self, line: Line, length: Interval) {
   @clock = @clock.checked_add(length) else fail line.mistake("the show is too long to time")
 }
 
