@@ -23,6 +23,12 @@ pub fn Palette.declare(edit self, edit line: Line) {
     fail line.mistake("\"{down}\" means no sheet, so it can't name a color")
   }
 
+  if name == "-" or name.has('/') {
+    fail line.mistake(
+      "sheets are listed like verde/branco or verde/-, so {name} can't name a color"
+    )
+  }
+
   if @inks.any(ink => ink.name == name) { fail line.mistake("two colors are named {name}") }
   if @inks.any(ink => ink.letter == letter) {
     fail line.mistake("two colors have the letter {letter}")

@@ -39,6 +39,11 @@ test "mistakes name their line" {
     ("color V vinho #800000", 6, "two colors have the letter V"),
     ("color G verde #008000", 6, "two colors are named verde"),
     ("color D down #008000", 6, `"down" means no sheet, so it can't name a color`),
+    (
+      "color C a/b #008000",
+      6,
+      "sheets are listed like verde/branco or verde/-, so a/b can't name a color",
+    ),
     ("color R roxo #80f", 6, `expected a color such as #0a7d3b, but found "#80f"`),
   )
   expect mistake_in(scenes) == Mistake { line, message }
