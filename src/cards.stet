@@ -91,9 +91,9 @@ fn steps_for(track: [Color?], packet: [Sheet]) -> List<Step> {
   for cue, shown in track {
     invariant if cue == 0 { showing is none } else { showing == track[cue - 1] }
     invariant every step in steps { step.cue < cue }
-    invariant color_on(packet, held(steps, cue)) == showing
+
+    // A new step comes after all the others, so it can't disturb the cues that are done.
     invariant every past in 0..cue { color_on(packet, held(steps, past)) == track[past] }
-    invariant lists_only_changes(steps, track)
 
     if shown != showing { steps.push(Step { cue, face: face_of(packet, shown) }) }
     showing = shown

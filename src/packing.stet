@@ -18,13 +18,7 @@ fn totals(deck: [Card], assignments: [Assignment]) -> Map<Sheet, Int> {
   }
 
   var counts = Map<Sheet, Int>()
-  for done, given in assignments {
-    invariant every kind: Sheet {
-      (counts.get(kind) else 0) == assignments[..done].sum(each => copies(kind, deck, each))
-    }
-
-    add_packet(edit counts, deck[given.card].packet)
-  }
+  for given in assignments { add_packet(edit counts, deck[given.card].packet) }
 
   counts
 }

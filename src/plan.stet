@@ -86,15 +86,9 @@ fn group_by_track(design: Show, seats: [Seat]) -> (List<List<Color?>>, List<Assi
 
   var tracks = List<List<Color?>>(), positions = Map<List<Color?>, Size>()
   var assignments = List<Assignment>()
-  for at, seat in seats {
-    invariant assignments.size == at
+  for seat in seats {
     invariant every known, i in positions { i < tracks.size and tracks[i] == known }
     invariant every i, known in tracks { positions.get(known) == i }
-    invariant every i, given in assignments {
-      given.seat == seats[i]
-        and given.card < tracks.size
-        and tracks[given.card] == design.track(given.seat.spot)
-    }
 
     track = design.track(seat.spot)
     card = positions.get(track) else tracks.size

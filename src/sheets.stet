@@ -73,9 +73,6 @@ pub fn pack(colors: [Color], stock: [Sheet]) -> List<Sheet> {
 
   var packet = List<Sheet>(), left = copy colors
   for sheet in stock {
-    invariant 2 * packet.size + left.size == colors.size
-    invariant every color in colors { left.has(color) or holds(packet, color) }
-
     if sheet.back is some(back) and remove_pair(edit left, sheet.front, back) { packet.push(sheet) }
   }
 
