@@ -8,6 +8,8 @@
   one over, swapping it and lowering it at the end all count.
 - **Fewer sheets, or fewer kinds of sheet?** They can conflict. Every packet gets the fewest sheets,
   and then the kinds are kept few, though not always the fewest possible.
+- **Is there a largest stand?** The spec gives none, so any number up to 2,147,483,647 is accepted.
+  A slip such as `seats 200000000` therefore runs out of memory instead of being refused.
 
 ## Rules that must always hold
 1. If we all follow our cards, every usable seat shows the designed color at every cue.
@@ -17,3 +19,19 @@
 5. Seats with identical instructions share one card, and a card lists only real changes.
 6. I carry no more sheets than my colors need, at two colors to a sheet.
 7. If part of a letter lands where nobody can hold it up, the organizers are told.
+
+## Other rules
+- Sheets are down before the first cue and wherever a scene draws nothing. A last cue lowers them all.
+- The design is never squeezed around an aisle: what falls there is lost.
+- The picture ends at the rightmost seat of any row, so a trailing `gap` doesn't move its center.
+- A letter or art gets a warning if it loses any spot, and a stripe or a shape if it loses half or
+  more. Spots under a later layer don't count, and nor do a stripe's past the end of a row.
+- A letter, art or shape that runs off the edge of the stand always gets a warning.
+- A scene draws before it's shown, and a `wipe` comes before its `hold` or `wave`.
+- A `hold` after a wipe or a wave lengthens its last cue, which always shows the whole picture.
+- A wave that moves by more than its width is refused, since it would skip seats.
+- Accents go above or below the 7 rows that `at` and `center` place.
+- A packet with an odd number of colors gets a sheet that's printed anyway, with one side unused.
+- A usable seat that never shows anything still gets a card, with no sheets.
+- Cards are numbered in the order in which their seats first appear, from the top left.
+- A color can't be named `down` or `-`, or have a `/` in its name.
