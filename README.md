@@ -63,6 +63,7 @@ A scene draws its picture in layers, and then says how it's shown.
       wipe right by 16 every 0.5s
       hold 6s
       wave left down width 16 by 8 every 1s
+      hold 3s
 
 | Statement | Meaning |
 |-|-|
