@@ -1,5 +1,6 @@
 // These tests run the real main on a simulated machine.
 import server/scenarios { CommandResult, run_command, write_file }
+import ./handouts { visible }
 import ./samples
 
 const small_stand = """
@@ -90,12 +91,6 @@ test "cards" with scenarios {
 
       """
   })
-}
-
-// The words of a page, without its tags.
-fn visible(html: Str) -> Text {
-  pieces = html.split('<').map(piece => piece.cut('>').1 else piece)
-  pieces.join(" ").words().list().join(" ")
 }
 
 test "the printable page has a slip for each usable seat" with scenarios {

@@ -2,6 +2,7 @@
 // work from the printed text alone. What they do is compared with a plain model of the design,
 // which calls none of the program's code.
 import server/scenarios { run_command, write_file }
+import ./handouts { Handout, Tongue, from_cards, from_slips, number, seats_in }
 import ./main as program
 
 type Place = seat | another_seat | unusable | aisle
@@ -37,6 +38,8 @@ data Model {
   times: List<Int> = [],
   clock: Int = 0,
 }
+
+fn Paint.hex(self) -> Text { "#00000{Int(self)}" }
 
 fn Model.add_row(edit self, places: [Place]) {
   var number = 0, unusable = ""
@@ -145,7 +148,9 @@ fn Model.new(layout: Layout, acts: Acts, limit: Int) -> Model {
   model.add_row([:seat, :seat, :seat])
   model.show += "limit {limit}s\n"
   for paint in Paint.all {
-    if paint is not :down { model.show += "color {Int(paint)} {paint.name} #000000\n" }
+    if paint is not :down {
+      model.show += "color {Int(paint)} {paint.name} {paint.hex()}\n"
+    }
   }
 
   for index, act in acts { model.add_act(act, acts.get(index - 1)) }
@@ -160,69 +165,6 @@ fn Fan.is_rushed(self, times: [Int], limit: Int) -> Bool {
   }
 
   changes.any(a => changes.any(b => a < b < a + limit))
-}
-
-// Reads "1-3, 7" as the names of those seats in a row.
-fn seats_in(row: Str, runs: Str) -> List<Text> {
-  var names = List<Text>()
-  for run in runs.split(',') {
-    (first, last) = run.trim().cut('-')
-    for seat in number(first)..=number(last else first) { names.push("{row}/{seat}") }
-  }
-
-  names
-}
-
-fn number(word: Str) -> Int { word.to_int() else panic("a number is printed here") }
-
-// Obeys the lines of a printed card, and returns what's held up at each cue.
-fn follow(lines: [Str], packet: [Text], times: [Int]) -> List<Text> {
-  var shows: List<Text> = List.filled(times.size, "down"), in_hand: Int? = none
-  for line in lines {
-    words = line.words().list()
-    if words[0] != "cue" { continue }
-    cue = number(words[1]) - 1
-    expect words[2] == "{times[cue] / 60}:{(times[cue] % 60).zero_pad(2)}"
-    var color = "down", sheet: Int? = none
-    if words[3] != "lower" {
-      wanted = number(words[words.size - 1])
-      color = words[words.size - 3]
-      sheet = wanted
-      expect packet[wanted - 1].split('/').has(color)
-      expect words[3]
-        == if in_hand is none { "raise" } else if in_hand == sheet { "flip" } else { "swap" }
-    }
-
-    expect shows[cue] != color
-    for later in cue..times.size { shows[later] = color }
-    in_hand = sheet
-  }
-
-  shows
-}
-
-// What a seat is handed, according to the printed cards.
-data Handout { card: Int, packet: List<Text>, shows: List<Text> }
-
-fn hand_out(printed: Str, times: [Int]) -> Map<Text, Handout> {
-  var handouts = Map<Text, Handout>()
-  for block in printed.split_text("\n\n") {
-    ["CARD", card, ..] = block.words().list() else continue
-    var seats = List<Text>(), packet = List<Text>()
-    for line in block.lines() {
-      (label, some(rest)) = line.cut(':') else continue
-      if label.strip_prefix("row ") is some(row) { seats += seats_in(row, rest) }
-      if label == "sheet {packet.size + 1}" { packet.push(rest.trim()) }
-    }
-
-    handout = Handout { card: number(card), packet, shows: follow(block.lines(), packet, times) }
-    for seat in seats {
-      expect not handouts.has(seat)
-      handouts[seat] = handout
-    }
-  }
-
-  handouts
 }
 
 // The sheets that lines such as "3 x verde/azul" ask for, sorted.
@@ -273,6 +215,32 @@ test "fans and packers who follow the printout put on the designed show" (
   })
 }
 
+// Generated shows tend to be plain, so this one makes sure of raising, flipping, swapping, lowering
+// and packets of three sheets.
+test "a rehearsal with every move" with scenarios {
+  patch = Patch { left: 2, top: 1, width: 1, height: 1, paint: :down }
+  acts: Acts = [
+    Act { stripes: (1, :verde, :branco), patch, wipe: none, hold: 2, wave: none },
+    Act { stripes: (1, :branco, :azul), patch, wipe: none, hold: 2, wave: none },
+    Act { stripes: (2, :azul, :down), patch, wipe: none, hold: 2, wave: none },
+    Act {
+      stripes: (1, :preto, :verde),
+      patch,
+      wipe: Motion { way: :left, stride: 2, seconds: 2 },
+      hold: 2,
+      wave: (Motion { way: :right, stride: 1, seconds: 2 }, :ouro, 2),
+    },
+  ]
+
+  scenarios.run(program.main, autostart: false, () => {
+    rehearse(Model([[:seat, :seat, :aisle, :unusable, :seat]], acts, 2), 2)
+    cards = run_command("cards stand show").stdout
+    for words in ["raise", "flip to", "swap to", "lower", "sheet 3:"] {
+      expect cards.contains(words)
+    }
+  })
+}
+
 fn rehearse(model: Model, limit: Int) {
   write_file("stand", model.stand)
   write_file("show", model.show)
@@ -285,7 +253,9 @@ fn rehearse(model: Model, limit: Int) {
   }
 
   expect result.exit_code == 0
-  handouts = hand_out(result.stdout, model.times)
+  times = model.times.map(time => "{time / 60}:{(time % 60).zero_pad(2)}")
+  cards = result.stdout[result.stdout.find_bytes("CARD 1 ") else panic("there's a card")..]
+  handouts = from_cards(cards, :en, times)
   expect handouts.size == model.fans.size
   for fan in model.fans {
     handout = handouts[fan.name]
@@ -298,4 +268,15 @@ fn rehearse(model: Model, limit: Int) {
   }
 
   check_packing(result.stdout, handouts)
+
+  // Whichever form and language a fan is handed, it comes to the same.
+  for tongue in Tongue.all {
+    command = "cards stand show --lang {tongue.name}"
+    expect from_cards(run_command(command).stdout, tongue, times) == handouts
+    page = run_command("{command} --html").stdout
+    expect from_slips(page, tongue, times) == handouts
+    for paint in Paint.all {
+      expect page.count("fill='{paint.hex()}'/></svg> {paint.name}") == page.count(" {paint.name}")
+    }
+  }
 }
