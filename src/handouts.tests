@@ -25,12 +25,18 @@ pub data Handout { card: Int, packet: List<Text>, shows: List<Text> }
 
 pub fn number(word: Str) -> Int { word.to_int() else panic("a number is printed here") }
 
-// Reads "1-3, 7" as the names of those seats in a row, such as A/7.
+// Reads "1-3, 9-7" as the names of those seats in a row, such as A/7.
 pub fn seats_in(row: Str, runs: Str) -> List<Text> {
   var names = List<Text>()
   for run in runs.split(',') {
     (first, last) = run.trim().cut('-')
-    for seat in number(first)..=number(last else first) { names.push("{row}/{seat}") }
+    var seat = number(first)
+    end = number(last else first)
+    names.push("{row}/{seat}")
+    while seat != end {
+      seat += (end - seat).sign()
+      names.push("{row}/{seat}")
+    }
   }
 
   names

@@ -4,11 +4,10 @@
 import server/scenarios { run_command, write_file }
 import ./handouts { Handout, Tongue, from_cards, from_slips, number, seats_in }
 import ./main as program
+import ./model_stand { Fan, Layout, Small, Tier, Venue }
 
-type Place = seat | another_seat | unusable | aisle
 type Paint = verde | branco | azul | preto | ouro | down
 type Way = right | left | down | up | outward
-type Small = Int where 1 <= it <= 4
 
 data Motion { way: Way, stride: Small, seconds: Small }
 data Patch { left: Small, top: Small, width: Small, height: Small, paint: Paint }
@@ -21,44 +20,19 @@ data Act {
   wave: (Motion, Paint, Small)?,
 }
 
-type Places = List<Place> where 1 <= it.size <= 8
-type Layout = List<Places> where it.size <= 4
 type Acts = List<Act> where 1 <= it.size <= 4
 
-// A usable seat, and what it shows at each cue. `name` is its row and its number, as in 2/7.
-data Fan { name: Text, x: Int, y: Int, shows: List<Text> = [] }
-
-// The two files, and what they should mean. `times` has each cue's start, in seconds.
+// The show file, and what it should mean in this venue. `times` has each cue's start, in seconds,
+// and `shows` has what each fan holds up at each cue.
 data Model {
-  stand: Text = "stand Norte\n",
+  venue: Venue,
   show: Text = "show Ensaio\n",
-  width: Int = 0,
-  height: Int = 0,
-  fans: List<Fan> = [],
+  shows: Map<Text, List<Text>> = Map(),
   times: List<Int> = [],
   clock: Int = 0,
 }
 
 fn Paint.hex(self) -> Text { "#00000{Int(self)}" }
-
-fn Model.add_row(edit self, places: [Place]) {
-  var number = 0, unusable = ""
-  @stand += "row {@height}"
-  for x, place in places {
-    @stand += if place is :aisle { " aisle 1" } else { " seats 1" }
-    if place is :aisle { continue }
-    number += 1
-    @width = max(@width, x + 1)
-    if place is :unusable {
-      unusable += "unusable row {@height} seats {number}\n"
-    } else {
-      @fans.push(Fan { name: "{@height}/{number}", x, y: @height })
-    }
-  }
-
-  @stand += "\n{unusable}"
-  @height += 1
-}
 
 fn Act.paint_at(self, fan: Fan) -> Paint {
   if @patch.left <= fan.x + 1 < @patch.left + @patch.width
@@ -69,35 +43,29 @@ fn Act.paint_at(self, fan: Fan) -> Paint {
   if fan.x / @stripes.0 % 2 == 0 { @stripes.1 } else { @stripes.2 }
 }
 
-// The fans that an edge has reached after going this far.
-fn Model.reached(self, way: Way, distance: Int) -> List<Text> {
-  @fans
-    .filter(
-      fan => distance > 0 and match way {
-        :right => fan.x < distance
-        :left => fan.x >= @width - distance
-        :down => fan.y < distance
-        :up => fan.y >= @height - distance
-        :outward => (@width - 1) / 2 - distance < fan.x < @width / 2 + distance
-      }
-    )
-    .map(fan => fan.name)
+// Whether an edge has reached a fan after going this far.
+fn Model.has_reached(self, way: Way, distance: Int, fan: Fan) -> Bool {
+  (width, height) = (@venue.width, @venue.height())
+  distance > 0 and match way {
+    :right => fan.x < distance
+    :left => fan.x >= width - distance
+    :down => fan.y < distance
+    :up => fan.y >= height - distance
+    :outward => (width - 1) / 2 - distance < fan.x < width / 2 + distance
+  }
 }
 
 fn Model.has_crossed(self, way: Way, distance: Int) -> Bool {
   match way {
-    :right | :left => distance >= @width
-    :down | :up => distance >= @height
-    :outward => 2 * distance >= @width
+    :right | :left => distance >= @venue.width
+    :down | :up => distance >= @venue.height()
+    :outward => 2 * distance >= @venue.width
   }
 }
 
-fn Model.add_cue(edit self, seconds: Int, paint: fn(Fan) -> Paint) {
-  for edit fan in @fans {
-    shown = paint(fan)
-    fan.shows.push(shown.name)
-  }
-
+// `paints` has one for each of the venue's fans.
+fn Model.add_cue(edit self, seconds: Int, paints: [Paint]) {
+  for index, fan in @venue.fans { @shows.get_or_insert(fan.name, []).push(paints[index].name) }
   @times.push(@clock)
   @clock += seconds
 }
@@ -109,7 +77,7 @@ fn Model.add_act(edit self, act: Act, previous: Act?) {
   if act.wipe is some(wipe) {
     @add_wipe(act, previous, wipe)
   } else {
-    @add_cue(0, fan => act.paint_at(fan))
+    @add_cue(0, @venue.fans.map(fan => act.paint_at(fan)))
   }
 
   @show += "hold {act.hold}s\n"
@@ -122,11 +90,12 @@ fn Model.add_wipe(edit self, act: Act, previous: Act?, wipe: Motion) {
   var distance = 0
   while not @has_crossed(wipe.way, distance) {
     distance += wipe.stride
-    wiped = @reached(wipe.way, distance)
-    @add_cue(wipe.seconds, fan => {
-      if wiped.has(fan.name) { return act.paint_at(fan) }
+    paints = @venue.fans.map(fan => {
+      if @has_reached(wipe.way, distance, fan) { return act.paint_at(fan) }
       if previous is some(before) { before.paint_at(fan) } else { :down }
     })
+
+    @add_cue(wipe.seconds, paints)
   }
 }
 
@@ -135,17 +104,18 @@ fn Model.add_wave(edit self, act: Act, wave: Motion, paint: Paint, width: Int) {
   var distance = 0
   while not @has_crossed(wave.way, distance - width) {
     distance += wave.stride
-    (entered, passed) = (@reached(wave.way, distance), @reached(wave.way, distance - width))
-    @add_cue(wave.seconds, fan => {
-      if entered.has(fan.name) and not passed.has(fan.name) { paint } else { act.paint_at(fan) }
+    paints = @venue.fans.map(fan => {
+      is_inside =
+        @has_reached(wave.way, distance, fan) and not @has_reached(wave.way, distance - width, fan)
+      if is_inside { paint } else { act.paint_at(fan) }
     })
+
+    @add_cue(wave.seconds, paints)
   }
 }
 
 fn Model.new(layout: Layout, acts: Acts, limit: Int) -> Model {
-  var model = Model {}
-  for places in layout { model.add_row(places) }
-  model.add_row([:seat, :seat, :seat])
+  var model = Model { venue: Venue(layout) }
   model.show += "limit {limit}s\n"
   for paint in Paint.all {
     if paint is not :down {
@@ -154,14 +124,15 @@ fn Model.new(layout: Layout, acts: Acts, limit: Int) -> Model {
   }
 
   for index, act in acts { model.add_act(act, acts.get(index - 1)) }
-  model.add_cue(0, _ => :down)
+  model.add_cue(0, model.venue.fans.map(_ => Paint.down))
   model
 }
 
-fn Fan.is_rushed(self, times: [Int], limit: Int) -> Bool {
+fn Model.is_rushed(self, fan: Fan, limit: Int) -> Bool {
+  shows = @shows[fan.name]
   var changes = List<Int>()
-  for cue, shown in @shows {
-    if shown != (@shows.get(cue - 1) else "down") { changes.push(times[cue]) }
+  for cue, shown in shows {
+    if shown != (shows.get(cue - 1) else "down") { changes.push(@times[cue]) }
   }
 
   changes.any(a => changes.any(b => a < b < a + limit))
@@ -178,30 +149,44 @@ fn pile(block: Str) -> List<Text> {
 }
 
 // Prints the sheets, deals them into the rows' bags and then into packets, with none left over.
-fn check_packing(printed: Str, handouts: Map<Text, Handout>) {
+fn check_packing(printed: Str, handouts: Map<Text, Handout>, venue: Venue) {
   var ordered = List<Text>(), bagged = List<Text>(), served = List<Text>()
   for block in printed.split_text("\n\n") {
     if block.starts_with("PRINT") { ordered = pile(block) }
     row = block.cut(':').0.strip_prefix("ROW ") else continue
-    var packed = List<Text>()
+    var packed = List<Text>(), walked = List<Text>(), skipped = List<Text>()
     for line in block.lines() {
+      if line.strip_prefix("  unusable:") is some(runs) { skipped += seats_in(row, runs) }
       (seats, some(rest)) = line.cut_text(" card ") else continue
       words = rest.words().list()
       for seat in seats_in(row, seats.trim_prefix("  seat").trim_prefix("s")) {
         expect handouts[seat].card == number(words[0])
         expect handouts[seat].packet.join(" ") == words.filter(word => word.has('/')).join(" ")
         packed += handouts[seat].packet
-        served.push(seat)
+        walked.push(seat)
       }
     }
 
+    terrace = venue.rows.first_where(each => each.name == row) else panic("the stand has this row")
+    expect skipped == terrace.ground.filter_map(ground => {
+      if ground is :unusable(seat) { some("{row}/{seat}") } else { none }
+    })
+
+    expect block.starts_with("ROW {row}: {sheets_for_seats(packed.size, walked.size)}\n")
     expect packed.sorted() == pile(block)
     bagged += packed
+    served += walked
   }
 
   expect bagged.sorted() == ordered
-  expect printed.contains("PRINT {ordered.size} sheet")
-  expect served.sorted() == handouts.keys().sorted()
+  expect printed.contains("PRINT {sheets_for_seats(ordered.size, served.size)}\n")
+
+  // The packers walk past each usable seat once, from the top left.
+  expect served == venue.fans.map(fan => fan.name)
+}
+
+fn sheets_for_seats(sheets: Int, seats: Int) -> Text {
+  "{sheets.with_noun("sheet", "sheets")} for {seats.with_noun("seat", "seats")}"
 }
 
 test "fans and packers who follow the printout put on the designed show" (
@@ -214,6 +199,26 @@ test "fans and packers who follow the printout put on the designed show" (
     for limit in [1, strict_limit] { rehearse(Model(layout, acts, limit), limit) }
   })
 }
+
+const every_kind_of_row: Layout = [
+  Tier {
+    rows: 3,
+    naming: :letters_down,
+    stretches: [:seats(4, :down_to(9)), :aisle(2), :seats(4, :down_to(5)), :seats(4, :down_to(1))],
+    broken: (2, 8),
+  },
+  Tier { rows: 1, naming: :one_by_one, stretches: [:gap(4)] },
+  Tier {
+    rows: 4,
+    naming: :numbers_up,
+    stretches: [:gap(1), :seats(3, :up_from(7)), :unusable(2, :onward), :seats(4, :down_to(2))],
+  },
+  Tier {
+    rows: 3,
+    naming: :numbers_down,
+    stretches: [:seats(4, :onward), :aisle(3), :seats(4, :onward), :gap(4)],
+  },
+]
 
 // Generated shows tend to be plain, so this one makes sure of raising, flipping, swapping, lowering
 // and packets of three sheets.
@@ -233,7 +238,7 @@ test "a rehearsal with every move" with scenarios {
   ]
 
   scenarios.run(program.main, autostart: false, () => {
-    rehearse(Model([[:seat, :seat, :aisle, :unusable, :seat]], acts, 2), 2)
+    rehearse(Model(every_kind_of_row, acts, 2), 2)
     cards = run_command("cards stand show").stdout
     for words in ["raise", "flip to", "swap to", "lower", "sheet 3:"] {
       expect cards.contains(words)
@@ -242,13 +247,14 @@ test "a rehearsal with every move" with scenarios {
 }
 
 fn rehearse(model: Model, limit: Int) {
-  write_file("stand", model.stand)
+  write_file("stand", model.venue.file)
   write_file("show", model.show)
   result = run_command("plan stand show")
-  rushed = model.fans.count(fan => fan.is_rushed(model.times, limit))
-  if rushed > 0 {
+  rushed = model.venue.fans.filter(fan => model.is_rushed(fan, limit))
+  if rushed.first() is some(first) {
     expect result.exit_code == 1 and result.stdout == ""
-    expect result.stderr.contains("too fast for {rushed} seat")
+    seats = rushed.size.with_noun("seat", "seats")
+    expect result.stderr.contains("too fast for {seats}: row {first.name.replace("/", " seat ")} ")
     return
   }
 
@@ -256,18 +262,19 @@ fn rehearse(model: Model, limit: Int) {
   times = model.times.map(time => "{time / 60}:{(time % 60).zero_pad(2)}")
   cards = result.stdout[result.stdout.find_bytes("CARD 1 ") else panic("there's a card")..]
   handouts = from_cards(cards, :en, times)
-  expect handouts.size == model.fans.size
-  for fan in model.fans {
-    handout = handouts[fan.name]
-    expect handout.shows == fan.shows
-    expect handout.packet.size
-      == Set.of(fan.shows.filter(shown => shown != "down")).size.ceil_div(2)
-    for other in model.fans {
-      expect (handouts[other.name].card == handout.card) == (other.shows == fan.shows)
-    }
+  expect handouts.size == model.shows.size
+
+  // Those who show the same things have the same card, numbered as they first appear.
+  var cards_by_shows = Map<List<Text>, Int>()
+  for seat, shows in model.shows {
+    handout = handouts[seat]
+    expect handout.shows == shows
+    expect handout.packet.size == Set.of(shows.filter(shown => shown != "down")).size.ceil_div(2)
+    if not cards_by_shows.has(shows) { cards_by_shows[shows] = cards_by_shows.size + 1 }
+    expect handout.card == cards_by_shows[shows]
   }
 
-  check_packing(result.stdout, handouts)
+  check_packing(result.stdout, handouts, model.venue)
 
   // Whichever form and language a fan is handed, it comes to the same.
   for tongue in Tongue.all {
