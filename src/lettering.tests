@@ -32,6 +32,15 @@ test "accents go outside the letters, which stay in line" {
     """
 }
 
+test "each accent has its own mark" {
+  expect picture_of("text àâü verde at 1 4", 17, 4).replace(" ", "\n") == """
+    .V......V........
+    ..V....V.V...V.V.
+    .................
+    .VVV...VVV..V...V
+    """
+}
+
 expect picture_of("text - verde scale 2", 8, 4) == "........ .VVVVVV. .VVVVVV. ........"
 
 expect mistake_in("scene S\ntext a€ verde")

@@ -4,21 +4,15 @@
 import server/scenarios { run_command, write_file }
 import ./handouts { Handout, Tongue, from_cards, from_slips, number, seats_in }
 import ./main as program
+import ./model_picture { Drawing, Paint, Place, picture }
 import ./model_stand { Fan, Layout, Small, Tier, Venue }
 
-type Paint = verde | branco | azul | preto | ouro | down
 type Way = right | left | down | up | outward
 
 data Motion { way: Way, stride: Small, seconds: Small }
-data Patch { left: Small, top: Small, width: Small, height: Small, paint: Paint }
+type Drawings = List<Drawing> where it.size <= 4
 
-data Act {
-  stripes: (Small, Paint, Paint),
-  patch: Patch,
-  wipe: Motion?,
-  hold: Small,
-  wave: (Motion, Paint, Small)?,
-}
+data Act { drawings: Drawings, wipe: Motion?, hold: Small, wave: (Motion, Paint, Small)? }
 
 type Acts = List<Act> where 1 <= it.size <= 4
 
@@ -30,17 +24,6 @@ data Model {
   shows: Map<Text, List<Text>> = Map(),
   times: List<Int> = [],
   clock: Int = 0,
-}
-
-fn Paint.hex(self) -> Text { "#00000{Int(self)}" }
-
-fn Act.paint_at(self, fan: Fan) -> Paint {
-  if @patch.left <= fan.x + 1 < @patch.left + @patch.width
-      and @patch.top <= fan.y + 1 < @patch.top + @patch.height {
-    return @patch.paint
-  }
-
-  if fan.x / @stripes.0 % 2 == 0 { @stripes.1 } else { @stripes.2 }
 }
 
 // Whether an edge has reached a fan after going this far.
@@ -70,44 +53,42 @@ fn Model.add_cue(edit self, seconds: Int, paints: [Paint]) {
   @clock += seconds
 }
 
-fn Model.add_act(edit self, act: Act, previous: Act?) {
-  Patch { left, top, width, height, paint } = act.patch
-  @show += "scene S\nstripes vertical {act.stripes.0} {act.stripes.1.name} {act.stripes.2.name}\n"
-  @show += "box {width} {height} {paint.name} at {left} {top}\n"
-  if act.wipe is some(wipe) {
-    @add_wipe(act, previous, wipe)
-  } else {
-    @add_cue(0, @venue.fans.map(fan => act.paint_at(fan)))
-  }
+// The paints are what each of the venue's fans shows, before the act and in its picture.
+fn Model.add_act(edit self, act: Act, before: [Paint], paints: [Paint]) {
+  @show += "scene S\n"
+  for drawing in act.drawings { @show += drawing.source() }
+  if act.wipe is some(wipe) { @add_wipe(wipe, before, paints) } else { @add_cue(0, paints) }
 
   @show += "hold {act.hold}s\n"
   @clock += act.hold
-  if act.wave is some((wave, band, extra)) { @add_wave(act, wave, band, wave.stride + extra - 1) }
+  if act.wave is some((wave, band, extra)) {
+    @add_wave(paints, wave, band, wave.stride + extra - 1)
+  }
 }
 
-fn Model.add_wipe(edit self, act: Act, previous: Act?, wipe: Motion) {
+fn Model.add_wipe(edit self, wipe: Motion, before: [Paint], after: [Paint]) {
   @show += "wipe {wipe.way.name} by {wipe.stride} every {wipe.seconds}s\n"
   var distance = 0
   while not @has_crossed(wipe.way, distance) {
     distance += wipe.stride
-    paints = @venue.fans.map(fan => {
-      if @has_reached(wipe.way, distance, fan) { return act.paint_at(fan) }
-      if previous is some(before) { before.paint_at(fan) } else { :down }
+    paints = List.filled_by(after.size, i => {
+      if @has_reached(wipe.way, distance, @venue.fans[i]) { after[i] } else { before[i] }
     })
 
     @add_cue(wipe.seconds, paints)
   }
 }
 
-fn Model.add_wave(edit self, act: Act, wave: Motion, paint: Paint, width: Int) {
+fn Model.add_wave(edit self, under: [Paint], wave: Motion, paint: Paint, width: Int) {
   @show += "wave {wave.way.name} {paint.name} width {width} by {wave.stride} every {wave.seconds}s\n"
   var distance = 0
   while not @has_crossed(wave.way, distance - width) {
     distance += wave.stride
-    paints = @venue.fans.map(fan => {
+    paints = List.filled_by(under.size, i => {
+      fan = @venue.fans[i]
       is_inside =
         @has_reached(wave.way, distance, fan) and not @has_reached(wave.way, distance - width, fan)
-      if is_inside { paint } else { act.paint_at(fan) }
+      if is_inside { paint } else { under[i] }
     })
 
     @add_cue(wave.seconds, paints)
@@ -119,12 +100,19 @@ fn Model.new(layout: Layout, acts: Acts, limit: Int) -> Model {
   model.show += "limit {limit}s\n"
   for paint in Paint.all {
     if paint is not :down {
-      model.show += "color {Int(paint)} {paint.name} {paint.hex()}\n"
+      model.show += "color {paint.letter()} {paint.name} {paint.hex()}\n"
     }
   }
 
-  for index, act in acts { model.add_act(act, acts.get(index - 1)) }
-  model.add_cue(0, model.venue.fans.map(_ => Paint.down))
+  all_down = picture([], model.venue)
+  var before = all_down
+  for act in acts {
+    paints = picture(act.drawings.flat_map(drawing => drawing.marks(model.venue)), model.venue)
+    model.add_act(act, before, paints)
+    before = paints
+  }
+
+  model.add_cue(0, all_down)
   model
 }
 
@@ -220,17 +208,28 @@ const every_kind_of_row: Layout = [
   },
 ]
 
-// Generated shows tend to be plain, so this one makes sure of raising, flipping, swapping, lowering
-// and packets of three sheets.
+fn still(drawings: Drawings) -> Act { Act { drawings, wipe: none, hold: 2, wave: none } }
+
+// Generated shows tend to be plain, so this one makes sure of every kind of drawing, of raising,
+// flipping, swapping and lowering, and of packets of three sheets.
 test "a rehearsal with every move" with scenarios {
-  patch = Patch { left: 2, top: 1, width: 1, height: 1, paint: :down }
   acts: Acts = [
-    Act { stripes: (1, :verde, :branco), patch, wipe: none, hold: 2, wave: none },
-    Act { stripes: (1, :branco, :azul), patch, wipe: none, hold: 2, wave: none },
-    Act { stripes: (2, :azul, :down), patch, wipe: none, hold: 2, wave: none },
+    still([
+      :stripes(:diagonal, 1, [:verde, :branco, :azul, :down, :ouro]),
+      :figure(:box, (3, 2), :down, Place { column: 2, row: 11 }),
+    ]),
+    still([
+      :stripes(:horizontal, 2, [:branco, :azul]),
+      :figure(:oval, (11, 6), :preto, Place {}),
+      :art([[:ouro], [:down, :verde, :ouro]], 3, Place { row: 4 }),
+    ]),
+    still([
+      :stripes(:vertical, 3, [:verde, :down]),
+      :figure(:diamond, (6, 9), :azul, Place { column: 9 }),
+      :text([:i_acute, :t], :branco, 2, Place { column: 1, row: 6 }),
+    ]),
     Act {
-      stripes: (1, :preto, :verde),
-      patch,
+      drawings: [:fill(:preto), :text([:c_cedilla, :space, :bang], :verde, 1, Place {})],
       wipe: Motion { way: :left, stride: 2, seconds: 2 },
       hold: 2,
       wave: (Motion { way: :right, stride: 1, seconds: 2 }, :ouro, 2),
