@@ -4,127 +4,9 @@
 import server/scenarios { run_command, write_file }
 import ./handouts { Handout, Tongue, from_cards, from_slips, number, seats_in }
 import ./main as program
-import ./model_picture { Drawing, Paint, Place, picture }
-import ./model_stand { Fan, Layout, Small, Tier, Venue }
-
-type Way = right | left | down | up | outward
-
-data Motion { way: Way, stride: Small, seconds: Small }
-type Drawings = List<Drawing> where it.size <= 4
-
-data Act { drawings: Drawings, wipe: Motion?, hold: Small, wave: (Motion, Paint, Small)? }
-
-type Acts = List<Act> where 1 <= it.size <= 4
-
-// The show file, and what it should mean in this venue. `times` has each cue's start, in seconds,
-// and `shows` has what each fan holds up at each cue.
-data Model {
-  venue: Venue,
-  show: Text = "show Ensaio\n",
-  shows: Map<Text, List<Text>> = Map(),
-  times: List<Int> = [],
-  clock: Int = 0,
-}
-
-// Whether an edge has reached a fan after going this far.
-fn Model.has_reached(self, way: Way, distance: Int, fan: Fan) -> Bool {
-  (width, height) = (@venue.width, @venue.height())
-  distance > 0 and match way {
-    :right => fan.x < distance
-    :left => fan.x >= width - distance
-    :down => fan.y < distance
-    :up => fan.y >= height - distance
-    :outward => (width - 1) / 2 - distance < fan.x < width / 2 + distance
-  }
-}
-
-fn Model.has_crossed(self, way: Way, distance: Int) -> Bool {
-  match way {
-    :right | :left => distance >= @venue.width
-    :down | :up => distance >= @venue.height()
-    :outward => 2 * distance >= @venue.width
-  }
-}
-
-// `paints` has one for each of the venue's fans.
-fn Model.add_cue(edit self, seconds: Int, paints: [Paint]) {
-  for index, fan in @venue.fans { @shows.get_or_insert(fan.name, []).push(paints[index].name) }
-  @times.push(@clock)
-  @clock += seconds
-}
-
-// The paints are what each of the venue's fans shows, before the act and in its picture.
-fn Model.add_act(edit self, act: Act, before: [Paint], paints: [Paint]) {
-  @show += "scene S\n"
-  for drawing in act.drawings { @show += drawing.source() }
-  if act.wipe is some(wipe) { @add_wipe(wipe, before, paints) } else { @add_cue(0, paints) }
-
-  @show += "hold {act.hold}s\n"
-  @clock += act.hold
-  if act.wave is some((wave, band, extra)) {
-    @add_wave(paints, wave, band, wave.stride + extra - 1)
-  }
-}
-
-fn Model.add_wipe(edit self, wipe: Motion, before: [Paint], after: [Paint]) {
-  @show += "wipe {wipe.way.name} by {wipe.stride} every {wipe.seconds}s\n"
-  var distance = 0
-  while not @has_crossed(wipe.way, distance) {
-    distance += wipe.stride
-    paints = List.filled_by(after.size, i => {
-      if @has_reached(wipe.way, distance, @venue.fans[i]) { after[i] } else { before[i] }
-    })
-
-    @add_cue(wipe.seconds, paints)
-  }
-}
-
-fn Model.add_wave(edit self, under: [Paint], wave: Motion, paint: Paint, width: Int) {
-  @show += "wave {wave.way.name} {paint.name} width {width} by {wave.stride} every {wave.seconds}s\n"
-  var distance = 0
-  while not @has_crossed(wave.way, distance - width) {
-    distance += wave.stride
-    paints = List.filled_by(under.size, i => {
-      fan = @venue.fans[i]
-      is_inside =
-        @has_reached(wave.way, distance, fan) and not @has_reached(wave.way, distance - width, fan)
-      if is_inside { paint } else { under[i] }
-    })
-
-    @add_cue(wave.seconds, paints)
-  }
-}
-
-fn Model.new(layout: Layout, acts: Acts, limit: Int) -> Model {
-  var model = Model { venue: Venue(layout) }
-  model.show += "limit {limit}s\n"
-  for paint in Paint.all {
-    if paint is not :down {
-      model.show += "color {paint.letter()} {paint.name} {paint.hex()}\n"
-    }
-  }
-
-  all_down = picture([], model.venue)
-  var before = all_down
-  for act in acts {
-    paints = picture(act.drawings.flat_map(drawing => drawing.marks(model.venue)), model.venue)
-    model.add_act(act, before, paints)
-    before = paints
-  }
-
-  model.add_cue(0, all_down)
-  model
-}
-
-fn Model.is_rushed(self, fan: Fan, limit: Int) -> Bool {
-  shows = @shows[fan.name]
-  var changes = List<Int>()
-  for cue, shown in shows {
-    if shown != (shows.get(cue - 1) else "down") { changes.push(@times[cue]) }
-  }
-
-  changes.any(a => changes.any(b => a < b < a + limit))
-}
+import ./model_picture { Paint, Place }
+import ./model_show { Act, Acts, Drawings, Model, Motion, Pause, Tenths, seconds }
+import ./model_stand { Layout, Tier, Venue }
 
 // The sheets that lines such as "3 x verde/azul" ask for, sorted.
 fn pile(block: Str) -> List<Text> {
@@ -180,12 +62,9 @@ fn sheets_for_seats(sheets: Int, seats: Int) -> Text {
 test "fans and packers who follow the printout put on the designed show" (
   layout: Layout,
   acts: Acts,
-  strict_limit: Small,
+  excess: Tenths,
 ) with scenarios {
-  scenarios.run(program.main, autostart: false, () => {
-    // No generated show is too fast for a limit of one second, so each is performed at least once.
-    for limit in [1, strict_limit] { rehearse(Model(layout, acts, limit), limit) }
-  })
+  scenarios.run(program.main, autostart: false, () => rehearse(Model(Venue(layout), acts), excess))
 }
 
 const every_kind_of_row: Layout = [
@@ -208,7 +87,7 @@ const every_kind_of_row: Layout = [
   },
 ]
 
-fn still(drawings: Drawings) -> Act { Act { drawings, wipe: none, hold: 2, wave: none } }
+fn still(drawings: Drawings) -> Act { Act { drawings, showings: [:hold(605)] } }
 
 // Generated shows tend to be plain, so this one makes sure of every kind of drawing, of raising,
 // flipping, swapping and lowering, and of packets of three sheets.
@@ -230,14 +109,17 @@ test "a rehearsal with every move" with scenarios {
     ]),
     Act {
       drawings: [:fill(:preto), :text([:c_cedilla, :space, :bang], :verde, 1, Place {})],
-      wipe: Motion { way: :left, stride: 2, seconds: 2 },
-      hold: 2,
-      wave: (Motion { way: :right, stride: 1, seconds: 2 }, :ouro, 2),
+      wipe: Motion { way: :left, stride: 2, interval: 3 },
+      showings: [
+        :hold(72),
+        :wave(Motion { way: :right, stride: 1, interval: 29 }, :ouro, 2),
+        :hold(40),
+      ],
     },
   ]
 
   scenarios.run(program.main, autostart: false, () => {
-    rehearse(Model(every_kind_of_row, acts, 2), 2)
+    rehearse(Model(Venue(every_kind_of_row), acts), 600)
     cards = run_command("cards stand show").stdout
     for words in ["raise", "flip to", "swap to", "lower", "sheet 3:"] {
       expect cards.contains(words)
@@ -245,28 +127,58 @@ test "a rehearsal with every move" with scenarios {
   })
 }
 
-fn rehearse(model: Model, limit: Int) {
+// The show has to be refused under any limit that's above its shortest pause, and to go ahead under
+// one that's just that long.
+fn rehearse(model: Model, excess: Int) {
   write_file("stand", model.venue.file)
-  write_file("show", model.show)
-  result = run_command("plan stand show")
-  rushed = model.venue.fans.filter(fan => model.is_rushed(fan, limit))
-  if rushed.first() is some(first) {
-    expect result.exit_code == 1 and result.stdout == ""
-    seats = rushed.size.with_noun("seat", "seats")
-    expect result.stderr.contains("too fast for {seats}: row {first.name.replace("/", " seat ")} ")
-    return
+  pauses = List.filled_by(model.venue.fans.size, fan => model.pauses(fan))
+  shortest = pauses.flat_map(own => own.map(pause => pause.length)).min()
+  if shortest is some(length) {
+    for limit in [length + 1, length + excess] {
+      write_show(model, limit)
+      check_refusal(model, pauses, limit)
+    }
   }
 
+  write_show(model, shortest else excess)
+  perform(model)
+}
+
+fn write_show(model: Model, limit: Int) {
+  write_file("show", "{model.script}limit {seconds(limit)}\n")
+}
+
+// `pauses` has each fan's.
+fn check_refusal(model: Model, pauses: [List<Pause>], limit: Int) {
+  var rushes = List<Text>()
+  for index, fan in model.venue.fans {
+    pause = pauses[index].first_where(each => each.length < limit) else continue
+    rushes.push(
+      "row {fan.name.replace("/", " seat ")} would change at cue {pause.earlier} "
+        + "and {seconds(pause.length)} later at cue {pause.later}"
+    )
+  }
+
+  result = run_command("plan stand show")
+  expect result.exit_code == 1 and result.stdout == ""
+  seats = rushes.size.with_noun("seat", "seats")
+  expect result.stderr.cut_text("too fast ").1
+    == "for {seats}: {rushes[0]}, but the limit is {seconds(limit)}\n"
+}
+
+fn perform(model: Model) {
+  result = run_command("plan stand show")
   expect result.exit_code == 0
-  times = model.times.map(time => "{time / 60}:{(time % 60).zero_pad(2)}")
+  times = model.cues.map(cue => cue.clock())
   cards = result.stdout[result.stdout.find_bytes("CARD 1 ") else panic("there's a card")..]
   handouts = from_cards(cards, :en, times)
-  expect handouts.size == model.shows.size
+  expect handouts.size == model.venue.fans.size
 
   // Those who show the same things have the same card, numbered as they first appear.
   var cards_by_shows = Map<List<Text>, Int>()
-  for seat, shows in model.shows {
-    handout = handouts[seat]
+  for index, fan in model.venue.fans {
+    handout = handouts[fan.name]
+    shows: List<Text> = model.cues.map(cue => cue.paints[index].name)
     expect handout.shows == shows
     expect handout.packet.size == Set.of(shows.filter(shown => shown != "down")).size.ceil_div(2)
     if not cards_by_shows.has(shows) { cards_by_shows[shows] = cards_by_shows.size + 1 }
