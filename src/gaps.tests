@@ -46,6 +46,13 @@ test "what runs off the edge is reported, even if it's only an accent" {
   expect warnings_for("text \"I \" verde at 13 1", split_stand).is_empty()
 }
 
+test "a large letter that's cut off by one seat or one row is reported" {
+  layout = "rows 14-1 seats 10"
+  expect warnings_for("text T verde scale 2 at 1 1", layout).is_empty()
+  expect warnings_for("text T verde scale 2 at {each("2 1", "1 2")}", layout)
+    == [`in S, T (character 1 of "T") runs off the edge of the stand`]
+}
+
 test "a detail that's painted over loses nothing" {
   expect warnings_for("text ET verde at 1 1\nfill branco", split_stand).is_empty()
 }

@@ -42,7 +42,7 @@ pub fn seats_in(row: Str, runs: Str) -> List<Text> {
   names
 }
 
-fn single_spaced(line: Str) -> Text { line.words().list().join(" ") }
+pub fn single_spaced(line: Str) -> Text { line.words().list().join(" ") }
 
 // Obeys every line of a card's body. `times` has each cue's time, as it should be printed.
 fn follow(card: Int, lines: [Text], tongue: Tongue, times: [Text]) -> Handout {

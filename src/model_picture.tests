@@ -78,22 +78,30 @@ pub fn Drawing.source(self) -> Text {
   }
 }
 
+pub type Kind = fill | stripe | shape | pixels
+
 // One thing that's drawn: a fill, a stripe, a shape, a piece of art or a letter. Its spots may be
-// outside the stand.
-pub data Mark { spots: Map<(Int, Int), Paint> = Map() }
+// outside the stand. A shape also has two corners of the rectangle that it's drawn in.
+pub data Mark {
+  kind: Kind,
+  name: Text,
+  spots: Map<(Int, Int), Paint> = Map(),
+  corners: List<(Int, Int)> = [],
+}
 
 pub fn Drawing.marks(self, venue: Venue) -> List<Mark> {
   match self {
-    :fill(paint) => [
-      Mark { spots: Map.of(grid(venue.width, venue.height()), spot => (spot, paint)) },
-    ]
+    :fill(paint) => {
+      spots = Map.of(grid(venue.width, venue.height()), spot => (spot, paint))
+      [Mark { kind: :fill, name: "the fill", spots }]
+    }
     :stripes(slant, width, paints) => stripe_marks(slant, width, paints, venue)
     :figure(outline, (width, height), paint, place) => [
       figure_mark(outline, width, height, paint, place.corner(width, height, venue)),
     ]
     :art(rows, scale, place) => {
       width = rows.map(row => row.size).max() else 0
-      [pixel_mark(rows, scale, place.corner(width * scale, rows.size * scale, venue))]
+      [pixel_mark("the art", rows, scale, place.corner(width * scale, rows.size * scale, venue))]
     }
     :text(word, paint, scale, place) => {
       width = word.sum(letter => letter.width()) + word.size - 1
@@ -111,7 +119,10 @@ fn stripe_marks(slant: Slant, width: Int, paints: [Paint], venue: Venue) -> List
   for (x, y) in grid(venue.width, venue.height()) {
     along = (if slant is :horizontal { 0 } else { x }) + (if slant is :vertical { 0 } else { y })
     stripe = along / width
-    if stripe == marks.size { marks.push(Mark {}) }
+    if stripe == marks.size {
+      marks.push(Mark { kind: :stripe, name: "stripe {stripe + 1}" })
+    }
+
     marks[stripe].spots[(x, y)] = paints[stripe % paints.size]
   }
 
@@ -125,7 +136,8 @@ fn figure_mark(
   paint: Paint,
   corner: (Int, Int),
 ) -> Mark {
-  var mark = Mark {}
+  corners: List<(Int, Int)> = [corner, (corner.0 + width - 1, corner.1 + height - 1)]
+  var mark = Mark { kind: :shape, name: "the {outline.name}", corners }
   for (x, y) in grid(width, height) {
     // From the center to the middle of the spot, where 1 is the edge. The slack is for rounding.
     across = F64(2 * x + 1) / F64(width) - 1.0
@@ -143,8 +155,8 @@ fn figure_mark(
 }
 
 // A pixel that's `down` is see-through.
-fn pixel_mark(rows: [List<Paint>], scale: Int, corner: (Int, Int)) -> Mark {
-  var mark = Mark {}, top = corner.1
+fn pixel_mark(name: Str, rows: [List<Paint>], scale: Int, corner: (Int, Int)) -> Mark {
+  var mark = Mark { kind: :pixels, name }, top = corner.1
   for row in rows {
     var left = corner.0
     for paint in row {
@@ -163,9 +175,11 @@ fn pixel_mark(rows: [List<Paint>], scale: Int, corner: (Int, Int)) -> Mark {
 
 fn letter_marks(word: [Letter], paint: Paint, scale: Int, corner: (Int, Int)) -> List<Mark> {
   var marks = List<Mark>(), left = corner.0
-  for letter in word {
+  capitals = word.map(letter => letter.capital).join("")
+  for index, letter in word {
+    name = "{letter.capital} (character {index + 1} of \"{capitals}\")"
     rows = letter.rows.words().map(row => row.bytes.map(c => if c == '#' { paint } else { :down }))
-    marks.push(pixel_mark(rows, scale, (left, corner.1 - letter.rise * scale)))
+    marks.push(pixel_mark(name, rows, scale, (left, corner.1 - letter.rise * scale)))
     left += (letter.width() + 1) * scale
   }
 

@@ -1,7 +1,8 @@
 // Writes out a generated show, and says what it should mean in a venue. It calls none of the
 // program's code. Times are in tenths of a second.
-import ./model_picture { Drawing, Paint, picture }
+import ./model_picture { Drawing, Mark, Paint, picture }
 import ./model_stand { Fan, Small, Venue }
+import ./model_warnings { problems }
 
 pub type Tenths = Int where 1 <= it <= 900
 pub type Way = right | left | down | up | outward
@@ -23,7 +24,7 @@ pub fn seconds(tenths: Int) -> Text {
 }
 
 // `paints` has what each of the venue's fans shows.
-pub data Call { time: Int, paints: List<Paint> }
+pub data Call { time: Int, label: Text, paints: List<Paint> }
 
 // As in 1:05, or 1:05.5.
 pub fn Call.clock(self) -> Text {
@@ -32,7 +33,14 @@ pub fn Call.clock(self) -> Text {
 }
 
 // `script` is the show file, except for its limit. `now` is when the next cue would start.
-pub data Model { venue: Venue, script: Text = "show Ensaio\n", cues: List<Call> = [], now: Int = 0 }
+pub data Model {
+  venue: Venue,
+  script: Text = "show Ensaio\n",
+  cues: List<Call> = [],
+  now: Int = 0,
+  scene: Text = "",
+  warnings: List<Text> = [],
+}
 
 pub fn Model.new(venue: Venue, acts: Acts) -> Model {
   var model = Model { venue }
@@ -44,22 +52,41 @@ pub fn Model.new(venue: Venue, acts: Acts) -> Model {
 
   all_down = picture([], venue)
   var before = all_down
-  for act in acts { before = model.add_act(act, before) }
-  model.add_cue(0, all_down)
+  for index, act in acts {
+    model.scene = "Cena{index}"
+    before = model.add_act(act, before)
+  }
+
+  model.add_cue("sheets down", 0, all_down)
   model
 }
 
-fn Model.add_cue(edit self, length: Int, paints: [Paint]) {
-  @cues.push(Call { time: @now, paints })
+fn Model.add_cue(edit self, label: Str, length: Int, paints: [Paint]) {
+  @cues.push(Call { time: @now, label, paints })
   @now += length
+}
+
+fn Model.add_picture(edit self, drawings: [Drawing]) -> List<Paint> {
+  @script += "scene {@scene}\n"
+  var marks = List<Mark>(), lines = List<Int>()
+  for drawing in drawings {
+    marks += drawing.marks(@venue)
+    lines.grow_to(marks.size, @script.count("\n") + 1)
+    @script += drawing.source()
+  }
+
+  for index, mark in marks {
+    for problem in problems(mark, marks[index + 1..], @venue) {
+      @warnings.push("line {lines[index]}: in {@scene}, {problem}")
+    }
+  }
+
+  picture(marks, @venue)
 }
 
 // Returns the act's picture. `before` is the previous one's.
 fn Model.add_act(edit self, act: Act, before: [Paint]) -> List<Paint> {
-  @script += "scene S\n"
-  for drawing in act.drawings { @script += drawing.source() }
-  paints = picture(act.drawings.flat_map(drawing => drawing.marks(@venue)), @venue)
-
+  paints = @add_picture(act.drawings)
   first_cue = @cues.size
   if act.wipe is some(wipe) { @add_wipe(wipe, before, paints) }
 
@@ -70,7 +97,7 @@ fn Model.add_act(edit self, act: Act, before: [Paint]) -> List<Paint> {
     match showing {
       :hold(length) => {
         @script += "hold {seconds(length)}\n"
-        if @cues.size == first_cue { @add_cue(length, paints) } else { @now += length }
+        if @cues.size == first_cue { @add_cue(@scene, length, paints) } else { @now += length }
       }
       :wave(wave, paint, extra) => @add_wave(wave, paint, wave.stride + extra - 1, paints)
     }
@@ -110,7 +137,7 @@ fn Model.add_wipe(edit self, wipe: Motion, before: [Paint], after: [Paint]) {
       if @has_reached(wipe.way, distance, @venue.fans[i]) { after[i] } else { before[i] }
     })
 
-    @add_cue(wipe.interval, paints)
+    @add_cue("wipe to {@scene}", wipe.interval, paints)
   }
 }
 
@@ -126,7 +153,7 @@ fn Model.add_wave(edit self, wave: Motion, paint: Paint, width: Int, under: [Pai
       if is_inside { paint } else { under[i] }
     })
 
-    @add_cue(wave.interval, paints)
+    @add_cue("wave over {@scene}", wave.interval, paints)
   }
 }
 

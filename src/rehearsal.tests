@@ -2,7 +2,7 @@
 // work from the printed text alone. What they do is compared with a plain model of the design,
 // which calls none of the program's code.
 import server/scenarios { run_command, write_file }
-import ./handouts { Handout, Tongue, from_cards, from_slips, number, seats_in }
+import ./handouts { Handout, Tongue, from_cards, from_slips, number, seats_in, single_spaced }
 import ./main as program
 import ./model_picture { Paint, Place }
 import ./model_show { Act, Acts, Drawings, Model, Motion, Pause, Tenths, seconds }
@@ -186,6 +186,7 @@ fn perform(model: Model) {
   }
 
   check_packing(result.stdout, handouts, model.venue)
+  check_overview(result.stdout, model, cards_by_shows.size)
 
   // Whichever form and language a fan is handed, it comes to the same.
   for tongue in Tongue.all {
@@ -197,4 +198,20 @@ fn perform(model: Model) {
       expect page.count("fill='{paint.hex()}'/></svg> {paint.name}") == page.count(" {paint.name}")
     }
   }
+}
+
+// The organizers get just the warnings that are due, and the leader the cues that the fans expect.
+fn check_overview(printed: Str, model: Model, cards: Int) {
+  blocks = printed.split_text("\n\n").map(block => block.lines().map(single_spaced))
+  seats = model.venue.fans.size.with_noun("usable seat", "usable seats")
+  expect blocks[0][1].starts_with("{seats}, {cards.with_noun("card", "different cards")}, ")
+
+  warnings = blocks[1][1..]
+  expect blocks[1][0] == "WARNINGS: {warnings.size}"
+  expect warnings.sorted() == model.warnings.sorted()
+  expect warnings.map(warning => number(warning.cut(':').0.trim_prefix("line "))).is_sorted()
+
+  expect blocks[2][1..] == List.filled_by(model.cues.size, i => {
+    "{i + 1} {model.cues[i].clock()} {model.cues[i].label}"
+  })
 }
