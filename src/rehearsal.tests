@@ -187,6 +187,8 @@ fn perform(model: Model) {
 
   check_packing(result.stdout, handouts, model.venue)
   check_overview(result.stdout, model, cards_by_shows.size)
+  check_preview(run_command("preview stand show").stdout, model)
+  check_storyboard(run_command("preview stand show --svg").stdout, model)
 
   // Whichever form and language a fan is handed, it comes to the same.
   for tongue in Tongue.all {
@@ -214,4 +216,42 @@ fn check_overview(printed: Str, model: Model, cards: Int) {
   expect blocks[2][1..] == List.filled_by(model.cues.size, i => {
     "{i + 1} {model.cues[i].clock()} {model.cues[i].label}"
   })
+}
+
+fn caption(model: Model, cue: Size) -> Text {
+  "cue {cue + 1} at {model.cues[cue].clock()}: {model.cues[cue].label}"
+}
+
+fn check_preview(printed: Str, model: Model) {
+  var frames = List<Text>()
+  for index, cue in model.cues {
+    var rows: List<Text> = List.filled(model.venue.height(), "")
+    for at, fan in model.venue.fans {
+      rows[fan.y] = rows[fan.y].pad_end(fan.x) + cue.paints[at].letter()
+    }
+
+    frames.push("{caption(model, index)}\n{rows.join("\n")}\n")
+  }
+
+  expect printed == frames.join("\n")
+}
+
+// Each frame's rectangles cover each usable seat once, in its color, and nothing else.
+fn check_storyboard(svg: Str, model: Model) {
+  frames = svg.split_text("<g ").list()[1..]
+  expect frames.size == model.cues.size
+  for index, frame in frames {
+    expect frame.contains(">{caption(model, index)}</text>")
+    var drawn = List<(Int, Int, Text)>()
+    for rectangle in frame.split_text("<rect ").list()[1..] {
+      [_, x, _, y, _, width, _, _, _, fill, ..] =
+        rectangle.split('\'').list() else panic("a rectangle has a place, a size and a fill")
+      for step in 0..number(width) { drawn.push((number(x) + step, number(y), fill)) }
+    }
+
+    expect drawn == List.filled_by(model.venue.fans.size, at => {
+      (fan, paint) = (model.venue.fans[at], model.cues[index].paints[at])
+      (fan.x, fan.y, if paint is :down { "#565b64" } else { paint.hex() })
+    })
+  }
 }
