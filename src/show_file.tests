@@ -35,6 +35,27 @@ test "mistakes name their line" {
       8,
       "the show is too long to time",
     ),
+    ("show Outro", 6, "the show already has a title"),
+    (
+      "scene S\nhold 2s\nhodl 2s",
+      8,
+      `expected a statement such as scene, stripes or hold, but found "hodl"`,
+    ),
+    (
+      "color RR roxo #8000ff",
+      6,
+      `expected one letter or digit to stand for the color, but found "RR"`,
+    ),
+    (
+      "color . roxo #8000ff",
+      6,
+      `expected one letter or digit to stand for the color, but found "."`,
+    ),
+    (
+      "color R - #8000ff",
+      6,
+      "sheets are listed like verde/branco or verde/-, so - can't name a color",
+    ),
     ("limit 1s", 6, "the show already has a limit"),
     ("color V vinho #800000", 6, "two colors have the letter V"),
     ("color G verde #008000", 6, "two colors are named verde"),
@@ -52,6 +73,9 @@ test "mistakes name their line" {
 test "a time is positive, in tenths of a second" {
   expect parse_seconds(each("0s", "-1s", "2", "1.25s", "s")) is none
 }
+
+expect mistake_in("")
+  == Mistake { line: none, message: "a line such as `scene Listras` is missing" }
 
 test "the limit has to be declared" {
   expect parse("show S\nscene S\nhold 1s", Extent { width: 1, height: 1 }) fails Mistake {

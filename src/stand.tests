@@ -35,6 +35,10 @@ test "mistakes name their line" {
     ("rows a-Z seats 1", `expected rows such as 20-1 or A-F, but found "a-Z"`),
     ("unusable row B seats 1", "there's no row B above this line"),
     ("unusable row A seats 3", "row A has no seat 3"),
+    ("row B seats 2 stairs 1", `expected seats, aisle or gap, but found "stairs"`),
+    ("rows AA-B seats 1", `expected rows such as 20-1 or A-F, but found "AA-B"`),
+    ("unusable seats 1", `expected row or rows, but found "seats"`),
+    ("unusable row A 1", `expected "seats", but found "1"`),
     ("stand Sul", "the stand already has a name"),
     ("seat 3", `expected stand, row, rows or unusable, but found "seat"`),
   )

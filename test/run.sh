@@ -30,5 +30,11 @@ expect_text err 'rushed:6: too fast for 8 seats'
 expect_exit 2 "$PROGRAM" cards stand missing
 expect_text err 'no such file or folder'
 
+# Cards that didn't all reach their file mustn't pass for a full set.
+if [ -w /dev/full ]; then
+  expect_exit 3 sh -c '"$PROGRAM" cards stand show > /dev/full'
+  expect_text err 'the output is incomplete'
+fi
+
 expect_exit 0 "$PROGRAM" --help
 expect_text out usage

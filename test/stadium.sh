@@ -34,7 +34,17 @@ awk -F '[( ]' '/^CARD/ { seats = $4 } /^sheet/ { n[$3] += seats }
 [ -s ordered ]
 diff ordered packed
 
+# So do the rows' bags, and the sheets that the slips list.
+awk '/^ROW/ { in_rows = 1 } in_rows && $2 == "x" { n[$3] += $1 }
+  END { for (kind in n) print kind, n[kind] }' plan | sort > bagged
+diff ordered bagged
+
+"$PROGRAM" cards stand show --html | grep -E '^<p>sheet|<article>' > slips
+check 'slips' 80000 "$(grep -c '<article>' slips)"
+awk -F '</svg> | / |</p>' '/^<p>/ { n[$2 "/" (NF == 5 ? $4 : "-")]++ }
+  END { for (kind in n) print kind, n[kind] }' slips | sort > listed
+diff ordered listed
+
 "$PROGRAM" preview stand show > frames
 check 'frames' 221 "$(grep -c '^cue' frames)"
 check 'storyboard frames' 221 "$("$PROGRAM" preview stand show --svg | grep -c '<text')"
-check 'slips' 80000 "$("$PROGRAM" cards stand show --html | grep -c '<article>')"
