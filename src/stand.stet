@@ -10,8 +10,42 @@ pub data Extent { width: Int, height: Int }
 pub data Seat { number: Int, spot: Spot, is_usable: Bool = true }
 pub data Row { name: Text, seats: List<Seat> }
 
-// The rows are in order from the top, and their seats from the left.
-pub data Stand { name: Text, rows: List<Row>, extent: Extent }
+// The seats of row `y` are in order from the left, and no two have the same spot or number.
+pub spec fn is_laid_out(seats: [Seat], y: Int) -> Bool {
+  (every seat in seats { seat.spot.y == y and seat.spot.x >= 0 }) and every j in 0..seats.size {
+    every i in 0..j {
+      seats[i].spot.x < seats[j].spot.x and seats[i].number != seats[j].number
+    }
+  }
+}
+
+// The rows are in order from the top. A row's name and a number are enough to find a seat.
+pub type Stand {
+  pub readonly name: Text,
+  pub readonly rows: List<Row>,
+  pub readonly extent: Extent,
+}
+  claim @extent.height == @rows.size
+  claim every y, row in @rows { is_laid_out(row.seats, y) }
+  claim every row in @rows {
+    every seat in row.seats { seat.spot.x < @extent.width }
+  }
+  claim every j in 0..@rows.size {
+    every i in 0..j { @rows[i].name != @rows[j].name }
+  }
+
+spec fn are_laid_out(rows: Map<Text, List<Seat>>) -> Bool {
+  every y, row in rows.entry_list() { is_laid_out(row.value, y) }
+}
+
+// A row at a time from the top, and from the left in each. So no seat comes twice.
+pub spec fn in_walking_order(seats: [Seat]) -> Bool {
+  every j in 0..seats.size {
+    every i in 0..j {
+      (seats[i].spot.y, seats[i].spot.x) < (seats[j].spot.y, seats[j].spot.x)
+    }
+  }
+}
 
 pub fn Stand.usable_seats(self) -> List<Seat> {
   claim every row in @rows {
@@ -20,7 +54,11 @@ pub fn Stand.usable_seats(self) -> List<Seat> {
     }
   }
 
-  claim every seat in result { seat.is_usable }
+  claim every seat in result {
+    seat.is_usable and 0 <= seat.spot.y < @rows.size and @rows[seat.spot.y].seats.has(seat)
+  }
+
+  claim in_walking_order(result)
 
   @rows.flat_map(row => row.seats.filter(seat => seat.is_usable))
 }
@@ -31,6 +69,8 @@ pub fn parse(text: Str) -> Stand {
   var name: Text? = none, rows = Map<Text, List<Seat>>()
   var lines = script.lines(text)
   loop {
+    invariant are_laid_out(rows)
+
     var line = lines.pop_front() else break
     match line.word("a statement") {
       "stand" => {
@@ -52,15 +92,11 @@ pub fn parse(text: Str) -> Stand {
     line.finish()
   }
 
-  var width = 0
-  for _, seats in rows {
-    for seat in seats { width = max(width, seat.spot.x + 1) }
-  }
-
+  described = rows.map((row_name, seats) => Row { name: row_name, seats })
   stand = Stand {
     name: name else fail script.missing("stand Norte"),
-    rows: rows.map((row_name, seats) => Row { name: row_name, seats }),
-    extent: Extent { width, height: rows.size },
+    extent: Extent { width: width_of(described), height: described.size },
+    rows: described,
   }
 
   if stand.usable_seats().is_empty() {
@@ -70,20 +106,54 @@ pub fn parse(text: Str) -> Stand {
   stand
 }
 
+fn width_of(rows: [Row]) -> Int {
+  claim every row in rows {
+    every seat in row.seats { seat.spot.x < result }
+  }
+
+  var width = 0
+  for y, row in rows {
+    invariant every done in rows[..y] {
+      every seat in done.seats { seat.spot.x < width }
+    }
+
+    for seat in row.seats { width = max(width, seat.spot.x + 1) }
+  }
+
+  width
+}
+
 fn add_rows(edit rows: Map<Text, List<Seat>>, names: [Text], edit line: Line) {
+  proved require are_laid_out(rows)
+  claim are_laid_out(rows)
+
   columns = read_columns(edit line)
   for name in names {
+    invariant are_laid_out(rows)
+
     if rows.has(name) { fail line.mistake("row {name} is described twice") }
     y = rows.size
     rows[name] = columns.map((number, x) => Seat { number, spot: Spot { x, y } })
   }
 }
 
+spec fn go_rightward(columns: Map<Int, Int>) -> Bool {
+  entries = columns.entry_list()
+  every j in 0..entries.size {
+    entries[j].value >= 0 and every i in 0..j { entries[i].value < entries[j].value }
+  }
+}
+
 // Reads a layout such as `gap 2 seats 10 aisle 2 seats 101-110`, and returns each seat's column by
 // its number.
 fn read_columns(edit line: Line) -> Map<Int, Int> {
+  claim if succeeds { go_rightward(result) }
+
   var columns = Map<Int, Int>(), x = 0, last_number = 0
   loop {
+    invariant x >= 0 and go_rightward(columns)
+    invariant every entry in columns.entry_list() { entry.value < x }
+
     match line.word("seats, aisle or gap") {
       "aisle" | "gap" => x += line.count("a width")
       "seats" => {
@@ -93,6 +163,9 @@ fn read_columns(edit line: Line) -> Map<Int, Int> {
         })
 
         for number in numbers {
+          invariant x >= 0 and go_rightward(columns)
+          invariant every entry in columns.entry_list() { entry.value < x }
+
           if columns.has(number) { fail line.mistake("two seats have the number {number}") }
           columns[number] = x
           x += 1
@@ -108,6 +181,9 @@ fn read_columns(edit line: Line) -> Map<Int, Int> {
 
 // Reads `row A seats 3 7-9` or `rows A-C seats 3`.
 fn mark_unusable(edit rows: Map<Text, List<Seat>>, edit line: Line) {
+  proved require are_laid_out(rows)
+  claim are_laid_out(rows)
+
   names: List<Text> = match line.word("row or rows") {
     "row" => [line.word("the row's name")]
     "rows" => read_row_range(edit line)
@@ -118,6 +194,8 @@ fn mark_unusable(edit rows: Map<Text, List<Seat>>, edit line: Line) {
   var numbers = read_seat_numbers(edit line)
   while not line.is_done() { numbers += read_seat_numbers(edit line) }
   for name in names {
+    invariant are_laid_out(rows)
+
     edit seats = rows.get(name) else fail line.mistake("there's no row {name} above this line")
     for number in numbers {
       edit seat = seats.first_where(each => each.number == number)
