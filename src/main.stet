@@ -39,7 +39,8 @@ Command is cli.Cli
 type Failure = invalid(Text) | unreadable(Text) | output_lost(Text)
 
 // Both files, and what they compile to.
-data Job { seating: Stand, design: Show, compiled: Plan }
+type Job { seating: Stand, design: Show, compiled: Plan }
+  claim plan.serves(@compiled, @seating)
 
 fn read_file(file: cli.File) -> Text {
   io.read_text(file.path()) catch e { fail Failure.unreadable("{e}") }

@@ -3,12 +3,34 @@ import ./cards { Card }
 import ./palette { Color }
 import ./sheets { Demand }
 import ./show { Show }
-import ./stand { Seat }
+import ./stand { Seat, Stand }
 
 // `card` is a position in the plan's cards.
 pub data Assignment { seat: Seat, card: Size }
 
 pub data Plan { cards: List<Card>, assignments: List<Assignment> }
+
+// The plan has one assignment for each of the stand's usable seats, and no other.
+pub spec fn serves(compiled: Plan, seating: Stand) -> Bool {
+  stand.is_roll_of(compiled.assignments.map(given => given.seat), seating)
+}
+
+// The assignments of each row that has any, from the top.
+pub fn Plan.by_row(self) -> List<[Assignment]> {
+  claim result.flat_map(in_row => in_row) == @assignments
+  claim every in_row in result {
+    in_row.size > 0 and every given in in_row {
+      @assignments.has(given) and given.seat.spot.y == in_row[0].seat.spot.y
+    }
+  }
+
+  // No row comes twice.
+  claim if stand.in_walking_order(@assignments.map(given => given.seat)) {
+    every i in 1..result.size { result[i - 1][0].seat.spot.y < result[i][0].seat.spot.y }
+  }
+
+  @assignments.chunks_by(given => given.seat.spot.y)
+}
 
 // The design has `seat` change at two cues that are closer than the limit. It's the first of
 // `seats` seats that are rushed like that.

@@ -13,7 +13,7 @@ const style: Html = embed "slips.html"
 pub fn as_html(compiled: Plan, design: Show, seating: Stand, language: Language) -> Text {
   bodies = compiled.cards.map(card => card_body(card, design, language))
   var sections = List<Html>()
-  for in_row in compiled.assignments.chunks_by(given => given.seat.spot.y) {
+  for in_row in compiled.by_row() {
     row = "{language.say(:row)} {seating.row_name(in_row[0].seat)}"
     var articles = List<Html>()
     for given in in_row {

@@ -47,18 +47,23 @@ pub spec fn in_walking_order(seats: [Seat]) -> Bool {
   }
 }
 
-pub fn Stand.usable_seats(self) -> List<Seat> {
-  claim every row in @rows {
-    every seat in row.seats {
-      if seat.is_usable { result.has(seat) }
+// `seats` has each of the stand's usable seats once, and nothing else.
+pub spec fn is_roll_of(seats: [Seat], seating: Stand) -> Bool {
+  in_walking_order(seats)
+    and (every row in seating.rows {
+      every seat in row.seats {
+        if seat.is_usable { seats.has(seat) }
+      }
+    })
+    and every seat in seats {
+      seat.is_usable
+        and 0 <= seat.spot.y < seating.rows.size
+        and seating.rows[seat.spot.y].seats.has(seat)
     }
-  }
+}
 
-  claim every seat in result {
-    seat.is_usable and 0 <= seat.spot.y < @rows.size and @rows[seat.spot.y].seats.has(seat)
-  }
-
-  claim in_walking_order(result)
+pub fn Stand.usable_seats(self) -> List<Seat> {
+  claim is_roll_of(result, self)
 
   @rows.flat_map(row => row.seats.filter(seat => seat.is_usable))
 }
