@@ -67,13 +67,25 @@ pub fn read_figure(edit line: Line, outline: Outline, colors: Palette, grid: Ext
 // what a warning calls the stamp.
 pub data Stamp { name: Text, corner: Spot, scale: Count, pixels: List<List<Color?>> }
 
+pub spec fn Stamp.draws(self, spot: Spot) -> Bool {
+  @pixels.get((spot.y - @corner.y).floor_div(@scale)) is some(row)
+    and row.get((spot.x - @corner.x).floor_div(@scale)) is some(some(_))
+}
+
 pub fn Stamp.color_at(self, spot: Spot) -> Color? {
+  claim (result is not none) == @draws(spot)
+
   row = try @pixels.get((spot.y - @corner.y).floor_div(@scale))
   try row.get((spot.x - @corner.x).floor_div(@scale))
 }
 
 // Whether every pixel that isn't transparent is within the grid.
 pub fn Stamp.fits(self, grid: Extent) -> Bool {
+  // If it's said to fit, then nothing that it draws is cut off.
+  claim every spot: Spot {
+    if result and @draws(spot) { grid.has(spot) }
+  }
+
   extent = Extent { width: @scale, height: @scale }
   for y, row in @pixels {
     for x, pixel in row {

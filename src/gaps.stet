@@ -1,5 +1,5 @@
 // Finds the details of a design that fall where nobody can hold them up.
-import ./picture { Picture, Shape }
+import ./picture { Layer, Picture, Shape }
 import ./show { Scene, Show }
 import ./stand { Extent, Row, Spot, Stand }
 
@@ -14,6 +14,13 @@ table Gap      | words: Str {
 
 // What's at each column of a row, or none where there's a fan. A row with no seats is a walkway.
 fn gaps_in(row: Row, width: Int) -> List<Gap?> {
+  claim result.size == max(width, 0)
+  claim every x, gap in result {
+    if gap is none {
+      any seat in row.seats { seat.is_usable and seat.spot.x == x }
+    }
+  }
+
   var gaps: List<Gap?> = List.filled(width, some(Gap.aisle))
   if row.seats.first() is some(first) and row.seats.last() is some(last) {
     for x in 0..width {
@@ -36,10 +43,41 @@ data Coverage { spots: Int = 0, losses: List<Loss> = [] }
 // A detail is a whole layer, or one of its stripes.
 data Detail { layer: Size, stripe: Int = 0 }
 
+spec fn has_fan(seating: Stand, spot: Spot) -> Bool {
+  any row in seating.rows {
+    any seat in row.seats { seat.is_usable and seat.spot == spot }
+  }
+}
+
+// The position of the letter or art that's on top at a spot of the stand, if no fan is there.
+spec fn stamp_lost_at(drawing: Picture, seating: Stand, spot: Spot) -> Size? {
+  if not seating.extent.has(spot) or has_fan(seating, spot) { return none }
+  layer = try drawing.top_layer_at(spot)
+  if drawing.layers[layer].shape is :stamp(_) { layer } else { none }
+}
+
+spec fn is_surveyed(
+  details: Map<Detail, Coverage>,
+  drawing: Picture,
+  seating: Stand,
+  spot: Spot,
+) -> Bool {
+  layer = stamp_lost_at(drawing, seating, spot) else return true
+  details.get(Detail { layer }) is some(coverage) and coverage.losses.size > 0
+}
+
 fn survey(drawing: Picture, seating: Stand) -> Map<Detail, Coverage> {
+  claim every spot: Spot { is_surveyed(result, drawing, seating, spot) }
+
   var details = Map<Detail, Coverage>()
   for y, row in seating.rows {
+    invariant every done: Spot { done.y >= y or is_surveyed(details, drawing, seating, done) }
+
     for x, ground in gaps_in(row, seating.extent.width) {
+      invariant every done: Spot {
+        (done.y, done.x) >= (y, x) or is_surveyed(details, drawing, seating, done)
+      }
+
       spot = Spot { x, y }
       layer = drawing.top_layer_at(spot) else continue
       detail = match drawing.layers[layer].shape {
@@ -98,22 +136,80 @@ fn Coverage.describe(self, seating: Stand) -> Text {
     + "from row {seating.rows[first.y].name} column {first.x + 1}"
 }
 
-// In the order of the show file.
-pub fn warnings(design: Show, seating: Stand) -> List<Warning> {
+spec fn mentions(found: [Warning], line: Int) -> Bool {
+  any warning in found { warning.line == line }
+}
+
+// Each letter or piece of art that has a pixel beyond the stand is mentioned.
+spec fn mentions_overhangs(found: [Warning], layers: [Layer], grid: Extent) -> Bool {
+  every drawn in layers {
+    every spot: Spot {
+      if drawn.shape is :stamp(stamp) and stamp.draws(spot) and not grid.has(spot) {
+        mentions(found, drawn.line)
+      }
+    }
+  }
+}
+
+// So is each that has one in an aisle, on an unusable seat or past the end of a row.
+spec fn mentions_losses(found: [Warning], drawing: Picture, seating: Stand) -> Bool {
+  every spot: Spot {
+    if stamp_lost_at(drawing, seating, spot) is some(layer) {
+      mentions(found, drawing.layers[layer].line)
+    }
+  }
+}
+
+fn overhangs(scene: Scene, grid: Extent) -> List<Warning> {
+  claim mentions_overhangs(result, scene.picture.layers, grid)
+
   var found = List<Warning>()
-  for scene in design.scenes {
-    for layer, drawn in scene.picture.layers {
-      if runs_off(drawn.shape, seating.extent) {
-        found.push(Detail { layer }.warning(scene, "runs off the edge of the stand"))
+  for layer, drawn in scene.picture.layers {
+    invariant mentions_overhangs(found, scene.picture.layers[..layer], grid)
+
+    if runs_off(drawn.shape, grid) {
+      found.push(Detail { layer }.warning(scene, "runs off the edge of the stand"))
+    }
+  }
+
+  found
+}
+
+fn spoiled_details(scene: Scene, seating: Stand) -> List<Warning> {
+  claim mentions_losses(result, scene.picture, seating)
+
+  var found = List<Warning>()
+  details = survey(scene.picture, seating).entry_list()
+  in_order = details.sorted_by(each => (each.key.layer, each.key.stripe))
+  for at, entry in in_order {
+    invariant every done in in_order[..at] {
+      if scene.picture.layers.get(done.key.layer) is some(drawn)
+          and drawn.shape is :stamp(_)
+          and done.value.losses.size > 0 {
+        mentions(found, drawn.line)
       }
     }
 
-    details = survey(scene.picture, seating).entry_list()
-    for entry in details.sorted_by(each => (each.key.layer, each.key.stripe)) {
-      if is_spoiled(scene.picture.layers[entry.key.layer].shape, entry.value) {
-        found.push(entry.key.warning(scene, entry.value.describe(seating)))
-      }
+    if is_spoiled(scene.picture.layers[entry.key.layer].shape, entry.value) {
+      found.push(entry.key.warning(scene, entry.value.describe(seating)))
     }
+  }
+
+  found
+}
+
+// In the order of the show file.
+pub fn warnings(design: Show, seating: Stand) -> List<Warning> {
+  // If part of a letter lands where nobody can hold it up, the organizers are told.
+  claim every scene in design.scenes {
+    mentions_overhangs(result, scene.picture.layers, seating.extent)
+      and mentions_losses(result, scene.picture, seating)
+  }
+
+  var found = List<Warning>()
+  for scene in design.scenes {
+    found += overhangs(scene, seating.extent)
+    found += spoiled_details(scene, seating)
   }
 
   found.sorted_by(warning => warning.line)

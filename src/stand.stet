@@ -7,6 +7,8 @@ pub data Spot { x: Int, y: Int }
 // The size of a grid, in seats and rows.
 pub data Extent { width: Int, height: Int }
 
+pub spec fn Extent.has(self, spot: Spot) -> Bool { 0 <= spot.x < @width and 0 <= spot.y < @height }
+
 pub data Seat { number: Int, spot: Spot, is_usable: Bool = true }
 pub data Row { name: Text, seats: List<Seat> }
 
