@@ -1,9 +1,10 @@
 // Puts cards into the words that fans read.
 import unicode
-import ./cards { Card, Face }
+import ./cards { Card, Face, Step }
 import ./palette { Ink }
 import ./phrases { Language, Phrase }
 import ./plan { Plan }
+import ./sheets { Sheet }
 import ./show { Show }
 import ./stand { Seat, Stand }
 import ./wording
@@ -18,9 +19,47 @@ fn action_between(before: Face?, after: Face?) -> Phrase {
 pub data Instruction { cue: Int, time: Text, action: Phrase, raised: Raised? }
 pub data Raised { ink: Ink, sheet: Int }
 
+// The line has the step's cue and that cue's time. It names the step's color, and a sheet of the
+// packet that has that color.
+spec fn puts_into_words(line: Instruction, step: Step, packet: [Sheet], design: Show) -> Bool {
+  line.cue == step.cue + 1
+    and design.cues.get(step.cue) is some(cue)
+    and line.time == wording.clock(cue.time)
+    and match (line.raised, cards.color_on(packet, step.face)) {
+      (some(raised), some(color)) => design.palette.inks.get(color) == raised.ink
+        and packet.get(raised.sheet - 1) is some(sheet)
+        and (sheet.front == color or sheet.back == color)
+      (none, none) => true
+      else => false
+    }
+}
+
+// A fan who has obeyed the line before can do as this one says. Nobody is told to flip a sheet that
+// isn't in their hands, or to swap one for itself.
+spec fn can_follow(previous: Instruction?, line: Instruction) -> Bool {
+  match (previous?.raised, line.raised) {
+    (_, none) => line.action is :lower
+    (none, some(_)) => line.action is :raise
+    (some(held), some(next)) => line.action == if held.sheet == next.sheet { :flip } else { :swap }
+  }
+}
+
 pub fn instructions(card: Card, design: Show) -> List<Instruction> {
+  claim result.size == card.steps.size
+  claim every i, line in result {
+    puts_into_words(line, card.steps[i], card.packet, design)
+      and can_follow(result.get(i - 1), line)
+  }
+
   var found = List<Instruction>(), holding: Face? = none
-  for step in card.steps {
+  for at, step in card.steps {
+    invariant found.size == at and holding == card.steps.get(at - 1)?.face
+    invariant found.last()?.raised?.sheet == holding.map(face => face.sheet + 1)
+    invariant every i, line in found {
+      puts_into_words(line, card.steps[i], card.packet, design)
+        and can_follow(found.get(i - 1), line)
+    }
+
     raised = step.face.map(face => {
       color = cards.color_on(card.packet, face) else panic("the packet has every face on its card")
       Raised { ink: design.palette.inks[color], sheet: face.sheet + 1 }
