@@ -105,6 +105,10 @@ fn steps_for(track: [Color?], packet: [Sheet]) -> List<Step> {
 pub fn Card.new(track: [Color?], stock: [Sheet]) -> Card {
   claim reproduces(result, track)
   claim is_supplied(result)
+  claim every shown in track {
+    if shown is some(color) { sheets.holds(result.packet, color) }
+  }
+
   claim lists_only_changes(result.steps, track)
   claim result.packet.size == (colors_in(track).size + 1) / 2
 
@@ -180,6 +184,11 @@ pub proof fn pace_spares_the_fan(card: Card, track: [Color?], times: [Seconds], 
         and times[card.steps[j].cue].units - times[card.steps[i].cue].units >= limit.units
     }
   }
+}
+
+pub proof fn pace_asks_no_more(card: Card, track: [Color?], times: [Seconds], limit: Seconds) {
+  require lists_only_changes(card.steps, track), times.size == track.size
+  claim if is_unhurried(track, times, limit) { keeps_pace(card, times, limit) }
 }
 
 proof fn only_steps_change_faces(steps: [Step], cue: Int) {

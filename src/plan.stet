@@ -50,6 +50,15 @@ pub fn compile(design: Show, seats: [Seat]) -> Plan {
     every card in result.cards { cards.is_supplied(card) }
   }
 
+  // The same, without looking at the steps: no fan lacks a color that the design has them show.
+  claim if succeeds {
+    every given in result.assignments {
+      every shown in design.track(given.seat.spot) {
+        if shown is some(color) { sheets.holds(result.cards[given.card].packet, color) }
+      }
+    }
+  }
+
   claim if succeeds {
     every card in result.cards { cards.keeps_pace(card, design.times(), design.limit) }
   }
@@ -58,6 +67,13 @@ pub fn compile(design: Show, seats: [Seat]) -> Plan {
   claim if succeeds {
     every seat in seats {
       cards.is_unhurried(design.track(seat.spot), design.times(), design.limit)
+    }
+  }
+
+  // A show is only refused if it really would rush someone.
+  claim if fails {
+    any seat in seats {
+      not cards.is_unhurried(design.track(seat.spot), design.times(), design.limit)
     }
   }
 
@@ -82,6 +98,14 @@ pub fn compile(design: Show, seats: [Seat]) -> Plan {
   (tracks, assignments) = group_by_track(design, seats)
   stock = sheets.choose_stock(demands(tracks, assignments))
   plan = Plan { cards: tracks.map(track => Card(track, stock)), assignments }
+  prove every i in 0..tracks.size {
+    if cards.is_unhurried(tracks[i], design.times(), design.limit) {
+      cards.keeps_pace(plan.cards[i], design.times(), design.limit)
+    }
+  } by {
+    cards.pace_asks_no_more(plan.cards[i], tracks[i], design.times(), design.limit)
+  }
+
   plan.check_pace(design)
   prove every i in 0..tracks.size {
     cards.is_unhurried(tracks[i], design.times(), design.limit)
@@ -141,6 +165,12 @@ fn Plan.check_pace(self, design: Show) {
   }
 
   claim succeeds == every card in @cards { cards.keeps_pace(card, design.times(), design.limit) }
+  claim if fails {
+    any given in @assignments {
+      given.card < @cards.size
+        and not cards.keeps_pace(@cards[given.card], design.times(), design.limit)
+    }
+  }
 
   times = design.times()
   rushes = @cards.map(card => card.first_rush(times, design.limit))

@@ -50,7 +50,12 @@ fn Cue.color_at(self, spot: Spot, extent: Extent, by_scene: [Color?]) -> Color? 
   }
 }
 
-pub fn Show.times(self) -> List<Seconds> { @cues.map(cue => cue.time) }
+pub fn Show.times(self) -> List<Seconds> {
+  // The pace is judged by these, so they have to be the times that the cards print.
+  claim result.size == @cues.size and every i, cue in @cues { result[i] == cue.time }
+
+  @cues.map(cue => cue.time)
+}
 
 pub fn Show.describe(self, cue: Cue) -> Text {
   scene = @scenes[cue.scene].name
