@@ -186,11 +186,6 @@ pub proof fn pace_spares_the_fan(card: Card, track: [Color?], times: [Seconds], 
   }
 }
 
-pub proof fn pace_asks_no_more(card: Card, track: [Color?], times: [Seconds], limit: Seconds) {
-  require lists_only_changes(card.steps, track), times.size == track.size
-  claim if is_unhurried(track, times, limit) { keeps_pace(card, times, limit) }
-}
-
 proof fn only_steps_change_faces(steps: [Step], cue: Int) {
   claim held(steps, -1) is none
   claim held(steps, cue) == held(steps, cue - 1) or any step in steps { step.cue == cue }

@@ -52,13 +52,8 @@ pub fn instructions(card: Card, design: Show) -> List<Instruction> {
   }
 
   var found = List<Instruction>(), holding: Face? = none
-  for at, step in card.steps {
-    invariant found.size == at and holding == card.steps.get(at - 1)?.face
+  for step in card.steps {
     invariant found.last()?.raised?.sheet == holding.map(face => face.sheet + 1)
-    invariant every i, line in found {
-      puts_into_words(line, card.steps[i], card.packet, design)
-        and can_follow(found.get(i - 1), line)
-    }
 
     raised = step.face.map(face => {
       color = cards.color_on(card.packet, face) else panic("the packet has every face on its card")

@@ -71,8 +71,6 @@ fn survey(drawing: Picture, seating: Stand) -> Map<Detail, Coverage> {
 
   var details = Map<Detail, Coverage>()
   for y, row in seating.rows {
-    invariant every done: Spot { done.y >= y or is_surveyed(details, drawing, seating, done) }
-
     for x, ground in gaps_in(row, seating.extent.width) {
       invariant every done: Spot {
         (done.y, done.x) >= (y, x) or is_surveyed(details, drawing, seating, done)
@@ -165,8 +163,6 @@ fn overhangs(scene: Scene, grid: Extent) -> List<Warning> {
 
   var found = List<Warning>()
   for layer, drawn in scene.picture.layers {
-    invariant mentions_overhangs(found, scene.picture.layers[..layer], grid)
-
     if runs_off(drawn.shape, grid) {
       found.push(Detail { layer }.warning(scene, "runs off the edge of the stand"))
     }

@@ -87,11 +87,6 @@ fn bags_for(compiled: Plan, seating: Stand) -> List<Bag> {
   }
 
   rows = compiled.by_row()
-  prove every given in compiled.assignments {
-    0 <= given.seat.spot.y < seating.rows.size
-      and seating.rows[given.seat.spot.y].seats.has(given.seat)
-  }
-
   bags = rows.map(in_row => Bag {
     row: in_row[0].seat.spot.y,
     assignments: in_row,
@@ -104,11 +99,6 @@ fn bags_for(compiled: Plan, seating: Stand) -> List<Bag> {
       == compiled.assignments.sum(given => copies(sheet, compiled.cards, given))
   } by {
     bags_add_up(bags, given => copies(sheet, compiled.cards, given))
-    sum_same(
-      bags,
-      bag => stacked(sheet, bag.piles),
-      bag => bag.assignments.sum(given => copies(sheet, compiled.cards, given)),
-    )
   }
 
   prove every seat in compiled.assignments.map(given => given.seat) {

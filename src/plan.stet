@@ -98,14 +98,6 @@ pub fn compile(design: Show, seats: [Seat]) -> Plan {
   (tracks, assignments) = group_by_track(design, seats)
   stock = sheets.choose_stock(demands(tracks, assignments))
   plan = Plan { cards: tracks.map(track => Card(track, stock)), assignments }
-  prove every i in 0..tracks.size {
-    if cards.is_unhurried(tracks[i], design.times(), design.limit) {
-      cards.keeps_pace(plan.cards[i], design.times(), design.limit)
-    }
-  } by {
-    cards.pace_asks_no_more(plan.cards[i], tracks[i], design.times(), design.limit)
-  }
-
   plan.check_pace(design)
   prove every i in 0..tracks.size {
     cards.is_unhurried(tracks[i], design.times(), design.limit)

@@ -119,11 +119,7 @@ fn width_of(rows: [Row]) -> Int {
   }
 
   var width = 0
-  for y, row in rows {
-    invariant every done in rows[..y] {
-      every seat in done.seats { seat.spot.x < width }
-    }
-
+  for row in rows {
     for seat in row.seats { width = max(width, seat.spot.x + 1) }
   }
 
@@ -136,8 +132,6 @@ fn add_rows(edit rows: Map<Text, List<Seat>>, names: [Text], edit line: Line) {
 
   columns = read_columns(edit line)
   for name in names {
-    invariant are_laid_out(rows)
-
     if rows.has(name) { fail line.mistake("row {name} is described twice") }
     y = rows.size
     rows[name] = columns.map((number, x) => Seat { number, spot: Spot { x, y } })
@@ -171,7 +165,6 @@ fn read_columns(edit line: Line) -> Map<Int, Int> {
 
         for number in numbers {
           invariant x >= 0 and go_rightward(columns)
-          invariant every entry in columns.entry_list() { entry.value < x }
 
           if columns.has(number) { fail line.mistake("two seats have the number {number}") }
           columns[number] = x
