@@ -30,6 +30,8 @@
 - A scene draws before it's shown, and a `wipe` comes before its `hold` or `wave`.
 - A `hold` after a wipe or a wave lengthens its last cue, which always shows the whole picture.
 - A wave that moves by more than its width is refused, since it would skip seats.
+- What can't be centered exactly goes half a spot to the left or up, or the other way if it's larger
+  than the stand.
 - Accents go above or below the 7 rows that `at` and `center` place.
 - A packet with an odd number of colors gets a sheet that's printed anyway, with one side unused.
 - A usable seat that never shows anything still gets a card, with no sheets.

@@ -80,17 +80,35 @@ A scene draws its picture in layers, and then says how it's shown.
 stand, aisles included. Either may be `center`, which is the default.
 
 ## What's proved, and what's tested
-These are proved of the compiled cards and packets, for every show that's accepted:
-- Every usable seat has a card, and following it shows the design's color at every cue.
-- Each packet has every color that its card calls for, on the fewest sheets possible.
-- The count of each kind of sheet, for a row or the whole stand, equals what's in those packets.
-- No seat changes twice within the limit. That's checked on every run, and the proof is that the
-  check lets no rushed seat through, and objects only to a card that really is too fast.
+These are proved, for every stand and show that's accepted:
+- No two seats have the same spot, or the same row and number.
+- Every usable seat has one card, and following it shows the design's color at every cue.
 - Seats share a card exactly if they show the same things, and each step on a card is a change.
+- Each packet has every color that its card calls for, on the fewest sheets possible.
+- Each line of a card has its step's cue and color, a sheet that has that color, and the right move:
+  raise, flip, swap or lower.
+- Each usable seat is in exactly one row's bag, which is its own row's. For each kind of sheet, a
+  bag's count equals what's in its packets, and the print order equals all the bags together.
+- If a letter or art has a pixel off the edge of the stand, or one that's on top where there's no
+  usable seat, there's a warning about the line that draws it.
 
-These are only tested: reading the two files, including the cues' times; what the design's stripes,
-shapes, letters, wipes and waves look like; the warnings; keeping the kinds of sheet few; and turning
-the cards and totals into print. One test writes out generated shows, has imaginary fans and packers
-work from the printed text alone, and compares the result with a separate model.
+That no seat changes twice within the limit is checked on every run. The proof is that the check lets
+no rushed seat through, and refuses a show only if some seat really is rushed.
+
+The proofs start from the stand and the design as they were read, and stop before the results are
+put into words. So these are only tested:
+- Reading the two files: which seats there are, the limit and the cues' times.
+- What stripes, shapes, letters, wipes and waves look like, and which layer is on top. The font is
+  only checked for glyphs that are ragged or alike, and a few letters are compared pixel by pixel.
+- Warnings about stripes and shapes, what each warning says, and that none is needless.
+- Which seat and cues a refusal names.
+- Keeping the kinds of sheet few.
+- All that's printed: the cards and slips in both languages, the totals and packing lists, the
+  leader's cues and the previews.
+
+The main test is a rehearsal, in src/rehearsal.tests. It writes out generated stands and shows, has
+imaginary fans and packers work from the printed text alone, and compares what they do, the warnings
+and the previews with a separate model. Each show is tried at the longest limit that it can keep,
+and at a tenth of a second more. Nothing tests how a browser lays out the slips or the storyboard.
 
 A stadium of 80,000 seats with 221 cues takes under a second for any command.

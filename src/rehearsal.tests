@@ -1,6 +1,6 @@
 // A dress rehearsal. It writes out a generated stand and show, and has imaginary fans and packers
-// work from the printed text alone. What they do is compared with a plain model of the design,
-// which calls none of the program's code.
+// work from the printed text alone. What they do is compared with the plain model in the
+// model_*.tests files, which calls none of the program's code.
 import server/scenarios { run_command, write_file }
 import ./handouts { Handout, Tongue, from_cards, from_slips, number, seats_in, single_spaced }
 import ./main as program
