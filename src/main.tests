@@ -165,6 +165,20 @@ test "preview" with scenarios {
   })
 }
 
+test "the center is the middle of the seats, even with stairs down both sides" with scenarios {
+  with_tool(() => {
+    write_file("stand", "stand Norte\nrow A aisle 2 seats 6 aisle 2")
+    write_file(
+      "show",
+      samples.heading
+        + "scene S\nbox 2 1 verde\nhold 2s\n"
+        + "scene T\nfill branco\nwipe outward by 2 every 2s",
+    )
+    rows = output_of("preview stand show").lines().filter(line => line.starts_with(" "))
+    expect rows[..3] == ["  ..VV..", "  .BBBB.", "  BBBBBB"]
+  })
+}
+
 test "the storyboard joins neighbors, but never across an aisle" with scenarios {
   with_tool(() => {
     write_file("show", samples.heading + "scene <Verde>\nfill verde\nhold 2s")
