@@ -14,6 +14,9 @@ pub data Tier { rows: Small, naming: Naming, stretches: Stretches, broken: (Smal
 
 pub type Layout = List<Tier> where it.size <= 4
 
+// The width of the stairs down each side of the stand.
+pub type Stairs = Int where 0 <= it <= 2
+
 // What's at one column of a row. A seat has its number.
 pub type Ground = usable(Int) | unusable(Int) | bare
 
@@ -30,13 +33,13 @@ pub data Venue {
 }
 
 // There's always a front row, since a stand with no usable seat is refused.
-pub fn Venue.new(layout: Layout) -> Venue {
+pub fn Venue.new(layout: Layout, stairs: Stairs = 0) -> Venue {
   var venue = Venue {}
-  for tier in layout { venue.add_tier(tier) }
-  venue.add_tier(Tier { rows: 1, naming: :one_by_one, stretches: [:seats(3, :onward)] })
+  for tier in layout { venue.add_tier(tier, stairs) }
+  venue.add_tier(Tier { rows: 1, naming: :one_by_one, stretches: [:seats(3, :onward)] }, stairs)
   for y, row in venue.rows {
     for x, ground in row.ground {
-      if ground is not :bare { venue.width = max(venue.width, x + 1) }
+      if ground is not :bare { venue.width = max(venue.width, x + 1 + stairs) }
       if ground is :usable(number) { venue.fans.push(Fan { name: "{row.name}/{number}", x, y }) }
     }
   }
@@ -96,8 +99,9 @@ fn row_names(tier: Tier, top: Int) -> List<Text> {
   names
 }
 
-fn Venue.add_tier(edit self, tier: Tier) {
+fn Venue.add_tier(edit self, tier: Tier, stairs: Stairs) {
   var plot = Plot {}
+  if stairs > 0 { plot.add_space("aisle", stairs) }
   for stretch in tier.stretches {
     match stretch {
       :seats(count, numbering) => plot.add_seats(count, numbering, true)
@@ -107,6 +111,7 @@ fn Venue.add_tier(edit self, tier: Tier) {
     }
   }
 
+  if stairs > 0 { plot.add_space("aisle", stairs) }
   names = row_names(tier, @height())
   subjects: List<Text> = if tier.naming is :one_by_one {
     names.map(name => "row {name}")

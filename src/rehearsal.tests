@@ -6,7 +6,7 @@ import ./handouts { Handout, Tongue, from_cards, from_slips, number, seats_in, s
 import ./main as program
 import ./model_picture { Paint, Place }
 import ./model_show { Act, Acts, Drawings, Model, Motion, Pause, Tenths, seconds }
-import ./model_stand { Layout, Tier, Venue }
+import ./model_stand { Layout, Stairs, Tier, Venue }
 
 // The sheets that lines such as "3 x verde/azul" ask for, sorted.
 fn pile(block: Str) -> List<Text> {
@@ -61,10 +61,13 @@ fn sheets_for_seats(sheets: Int, seats: Int) -> Text {
 
 test "fans and packers who follow the printout put on the designed show" (
   layout: Layout,
+  stairs: Stairs,
   acts: Acts,
   excess: Tenths,
 ) with scenarios {
-  scenarios.run(program.main, autostart: false, () => rehearse(Model(Venue(layout), acts), excess))
+  scenarios.run(program.main, autostart: false, () => {
+    rehearse(Model(Venue(layout, stairs), acts), excess)
+  })
 }
 
 const every_kind_of_row: Layout = [

@@ -35,6 +35,23 @@ pub type Stand {
   claim every j in 0..@rows.size {
     every i in 0..j { @rows[i].name != @rows[j].name }
   }
+  claim is_centered(@rows, @extent.width)
+
+// The middle of the picture is the middle of the seats: in a mirror, none is further out.
+spec fn is_centered(rows: [Row], width: Int) -> Bool {
+  every row in rows {
+    every seat in row.seats { spans(rows, width - 1 - seat.spot.x) }
+  }
+}
+
+spec fn spans(rows: [Row], x: Int) -> Bool {
+  (any row in rows {
+    any seat in row.seats { seat.spot.x <= x }
+  })
+    and any row in rows {
+      any seat in row.seats { seat.spot.x >= x }
+    }
+}
 
 spec fn are_laid_out(rows: Map<Text, List<Seat>>) -> Bool {
   every y, row in rows.entry_list() { is_laid_out(row.value, y) }
@@ -117,6 +134,8 @@ fn width_of(rows: [Row]) -> Int {
   claim every row in rows {
     every seat in row.seats { seat.spot.x < result }
   }
+
+  claim is_centered(rows, result)
 
   var width = 0
   for row in rows {
