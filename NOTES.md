@@ -23,7 +23,8 @@
 ## Other rules
 - Sheets are down before the first cue and wherever a scene draws nothing. A last cue lowers them all.
 - The design is never squeezed around an aisle: what falls there is lost.
-- The picture ends at the rightmost seat of any row, so a trailing `gap` doesn't move its center.
+- The picture is centered on the seats. If every row starts with a `gap` or an `aisle`, the picture
+  has as much room again on the right, whatever the rows end with.
 - A letter or art gets a warning if it loses any spot, and a stripe or a shape if it loses half or
   more. Spots under a later layer don't count, and nor do a stripe's past the end of a row.
 - A letter, art or shape that runs off the edge of the stand always gets a warning.

@@ -130,19 +130,19 @@ pub fn parse(text: Str) -> Stand {
   stand
 }
 
+// The picture has as much room to the right of the seats as the file leaves to their left.
 fn width_of(rows: [Row]) -> Int {
+  proved require every y, row in rows { is_laid_out(row.seats, y) }
   claim every row in rows {
     every seat in row.seats { seat.spot.x < result }
   }
 
   claim is_centered(rows, result)
 
-  var width = 0
-  for row in rows {
-    for seat in row.seats { width = max(width, seat.spot.x + 1) }
-  }
-
-  width
+  columns = rows.flat_map(row => row.seats.map(seat => seat.spot.x))
+  left = columns.min() else return 0
+  right = columns.max() else return 0
+  right + 1 + left
 }
 
 fn add_rows(edit rows: Map<Text, List<Seat>>, names: [Text], edit line: Line) {
