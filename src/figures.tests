@@ -33,3 +33,19 @@ test "art that's spaced out with blanks in place of dots is refused, and not ske
     message: "there's a blank line above this row: use a dot for an empty row",
   }
 }
+
+test "art comes out as it looks in the file, or is refused if blanks shape it" {
+  rows = [
+    each("V", " V", "  VV", "  .V"),
+    each("", " ", "B", " BB", "  B"),
+    each("A", " A", "  .A"),
+  ]
+  art =
+    "art at 1 1\n{each("", "\n")}{rows.join(each("\n", "\n// a remark\n"))}\n{each("", "\n")}end"
+  indents = rows.map(row => row.size - row.trim_start().size)
+  is_flush = not rows[1].is_blank() and indents.all(indent => indent == indents[0])
+  expect (mistake_in("scene S\n{art}\nhold 2s") is none) == is_flush
+  if is_flush {
+    expect picture_of(art, 2, 3) == rows.map(row => row.trim().pad_end(2, '.')).join(" ")
+  }
+}
