@@ -111,7 +111,7 @@ pub fn read_art(
 ) -> Stamp {
   scale = read_scale(edit line)
   position = read_position(edit line)
-  var pixels = List<List<Color?>>()
+  var pixels = List<List<Color?>>(), indent: Text? = none
   loop {
     var next = following.pop_front() else fail line.mistake("this art has no `end`")
     word = next.word("a row of art")
@@ -122,11 +122,24 @@ pub fn read_art(
 
     pixels.push(parse_art_row(next, word, colors))
     next.finish()
+    if indent is some(above) { check_lines_up(next, above) }
+    indent = next.indent
   }
 
   width = pixels.map(row => row.size).max() else fail line.mistake("this art is empty")
   extent = Extent { width: width * scale, height: pixels.size * scale }
   Stamp { name: "the art", corner: position.corner_for(extent, grid), scale, pixels }
+}
+
+// Blanks aren't pixels, so art that's shaped by them wouldn't come out as it looks in the file.
+fn check_lines_up(row: Line, indent_above: Str) {
+  if row.follows_blank {
+    fail row.mistake("there's a blank line above this row: use a dot for an empty row")
+  }
+
+  if row.indent != indent_above {
+    fail row.mistake("this row doesn't line up with the one above: use dots for see-through pixels")
+  }
 }
 
 fn parse_art_row(line: Line, word: Str, colors: Palette) -> List<Color?> {

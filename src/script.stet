@@ -12,27 +12,35 @@ const max_number = 2_147_483_647
 pub type Count = Int where 1 <= it <= max_number
 
 // A line that isn't blank, with the words that haven't been read yet.
-pub type Line { pub readonly number: Int, words: Deque<Text> }
+pub type Line {
+  pub readonly number: Int,
+  pub readonly indent: Text,
+  pub readonly follows_blank: Bool,  // Whether a blank line is between it and the Line before.
+  words: Deque<Text>,
+}
 
 const blank = ascii_set(" \t")
 
 pub fn lines(text: Str) -> Deque<Line> {
-  var found = Deque<Line>()
+  var found = Deque<Line>(), follows_blank = false
   for index, source in text.trim_prefix("\u{feff}").lines() {
-    line = split_line(index + 1, unicode.nfc(source))
-    if not line.is_done() { found.push_back(line) }
+    line = split_line(index + 1, unicode.nfc(source), follows_blank)
+    if source.is_blank() { follows_blank = true }
+    if line.is_done() { continue }
+    found.push_back(line)
+    follows_blank = false
   }
 
   found
 }
 
-fn split_line(number: Int, source: Str) -> Line {
-  var line = Line { number, words: Deque() }
+fn split_line(number: Int, source: Str, follows_blank: Bool) -> Line {
+  var scanner = scan.new(source, scan.Comments { line: "//" })
+  var line = Line { number, indent: scanner.eat_while(blank), follows_blank, words: Deque() }
   if source.chars.any(c => c != '\t' and c.is_unsafe_to_print()) {
     fail line.mistake("the line has a control character in it")
   }
 
-  var scanner = scan.new(source, scan.Comments { line: "//" })
   while scanner.skip_to_token() is not none {
     if scanner.eat("\"") {
       quoted = scanner.eat_until('"')
