@@ -32,6 +32,7 @@ test "mistakes name their line" {
     ("row B seats 2 seats 2-3", "two seats have the number 2"),
     ("row B", "expected seats, aisle or gap, but the line ends"),
     ("row B seats 0", `expected a count such as 20, or numbers such as 101-120, but found "0"`),
+    ("rows 20 seats 30", `expected rows such as 20-1 or A-F, but found "20"`),
     ("rows a-Z seats 1", `expected rows such as 20-1 or A-F, but found "a-Z"`),
     ("unusable row B seats 1", "there's no row B above this line"),
     ("unusable row A seats 3", "row A has no seat 3"),
