@@ -26,6 +26,23 @@ test "unusable seats keep their place and their number" {
     == ["1: x 2 x x x", "2: 1 2 3 4 x"]
 }
 
+test "`rows` takes two numbers or two capitals around a dash, and nothing else" {
+  (first, last) = (each("", "1", "3", "A", "C", "c"), each("", "1", "3", "A", "C", "c"))
+  dash = each("", "-", "--")
+  are_alike = [["1", "3"], ["A", "C"]].any(kind => kind.has(first) and kind.has(last))
+  names: List<Text> = parse("stand Norte\nrows {first}{dash}{last} seats 1").rows
+      .map(row => row.name) catch _ {
+    []
+  }
+
+  if dash == "-" and are_alike {
+    expect names.first() == first and names.last() == last
+    expect names.size == if first == last { 1 } else { 3 }
+  } else {
+    expect names.is_empty()
+  }
+}
+
 test "mistakes name their line" {
   (text, message) = each(
     ("row A seats 1", "row A is described twice"),
