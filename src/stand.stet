@@ -230,6 +230,7 @@ fn read_seat_numbers(edit line: Line) -> List<Int> {
 
 fn read_row_range(edit line: Line) -> List<Text> {
   line.value("rows such as 20-1 or A-F", word => {
+    if not word.has('-') { return none }  // A lone number would look like a count.
     numbers = number_range(word) else return letter_range(word)
     numbers.map(number => "{number}")
   })
