@@ -11,6 +11,11 @@ test "quotes, comments, blank lines and a byte-order mark" {
   expect line.word("more") fails Mistake { line: 3, message: "expected more, but the line ends" }
 }
 
+test "a comment needs no space before it" {
+  expect lines("scene Gol//draft") == lines("scene Gol")
+  expect lines("hold 2s// or 3s") == lines("hold 2s")
+}
+
 test "an accent is the same however it was typed" { expect lines("a\u{303}") == lines("ã") }
 
 expect lines("a \"b") fails Mistake { line: 1, message: "a closing quote is missing" }
