@@ -16,6 +16,14 @@ test "a comment needs no space before it" {
   expect lines("hold 2s// or 3s") == lines("hold 2s")
 }
 
+test "a comment at the end of any line changes nothing" {
+  words = ["a", "#00ff00", "1/2", "/b", "ã", "\"a b\"", "\"a//b\""]
+  statement = "{each(words)}{each(" ", "\t")}{each(words)}"
+  comment = "{each("", " ", "\t")}//{each("", "c", " c d", "/", "\"", " // c")}"
+  expect lines(statement + comment) == lines(statement)
+  expect lines(statement)[0].words.size == 2
+}
+
 test "an accent is the same however it was typed" { expect lines("a\u{303}") == lines("ã") }
 
 expect lines("a \"b") fails Mistake { line: 1, message: "a closing quote is missing" }
