@@ -48,7 +48,9 @@ fn split_line(number: Int, source: Str, follows_blank: Bool) -> Line {
       if quoted.is_blank() { fail line.mistake("there's nothing between the quotes") }
       line.words.push_back(quoted)
     } else {
-      line.words.push_back(scanner.eat_until_one_of(blank))
+      (word, comment) = scanner.eat_until_one_of(blank).cut_text("//")
+      line.words.push_back(word)
+      if comment is not none { break }
     }
   }
 
