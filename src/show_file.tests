@@ -59,6 +59,7 @@ test "mistakes name their line" {
     ("limit 1s", 6, "the show already has a limit"),
     ("color V vinho #800000", 6, "two colors have the letter V"),
     ("color G verde #008000", 6, "two colors are named verde"),
+    (`color R "verde " #ff0000`, 6, "two colors are named verde"),
     ("color D down #008000", 6, `"down" means no sheet, so it can't name a color`),
     (
       "color C a/b #008000",

@@ -46,6 +46,7 @@ test "`rows` takes two numbers or two capitals around a dash, and nothing else" 
 test "mistakes name their line" {
   (text, message) = each(
     ("row A seats 1", "row A is described twice"),
+    (`row "A " seats 1`, "row A is described twice"),
     ("row B seats 2 seats 2-3", "two seats have the number 2"),
     ("row B", "expected seats, aisle or gap, but the line ends"),
     ("row B seats 0", `expected a count such as 20, or numbers such as 101-120, but found "0"`),
