@@ -42,3 +42,15 @@ pub fn mistake_in(scenes: Str) -> Mistake? {
   _ = show_of(scenes, 10, 10) catch e { return e }
   none
 }
+
+// Ways to type a name of two words that all read the same in print.
+pub fn spellings(first: Str, second: Str) -> List<Text> {
+  var found = List<Text>()
+  for before in ["", " "] {
+    for between in [" ", "  ", "\t", "\u{a0}"] {
+      for after in ["", " ", "\u{a0}"] { found.push("\"{before}{first}{between}{second}{after}\"") }
+    }
+  }
+
+  found
+}

@@ -1,4 +1,4 @@
-import ./samples { frames, mistake_in, show_of }
+import ./samples { frames, mistake_in, show_of, spellings }
 
 test "stripes repeat their colors, and every show ends with the sheets down" {
   expect frames("scene S\nstripes vertical 2 verde branco down\nhold 2s", 7, 1)
@@ -14,6 +14,13 @@ test "a later layer covers an earlier one, and each scene starts empty" {
 
 test "holds add up" {
   expect show_of("scene S\nhold 2s\nhold 1.5s\nscene T\nhold 4s", 1, 1).times() == [0, 3.5, 7.5]
+}
+
+test "however a color's name is spaced, it's the same color" {
+  (one, other) = (each(spellings("azul", "claro")), each(spellings("azul", "claro")))
+  expect frames("color Z {one} #8080ff\nscene S\nfill {other}\nhold 2s", 1, 1)[0] == "Z"
+  expect mistake_in("color Z {one} #8080ff\ncolor C {other} #0000ff")
+    == Mistake { line: 7, message: "two colors are named azul claro" }
 }
 
 test "mistakes name their line" {

@@ -1,3 +1,5 @@
+import ./samples { spellings }
+
 // Draws each row with its seats' numbers, a dot for no seat and an x for an unusable one.
 fn sketch(text: Str) -> List<Text> {
   stand = parse("stand Norte\n{text}")
@@ -40,6 +42,15 @@ test "`rows` takes two numbers or two capitals around a dash, and nothing else" 
     expect names.size == if first == last { 1 } else { 3 }
   } else {
     expect names.is_empty()
+  }
+}
+
+test "however a row's name is spaced, it's the same row" {
+  (one, other) = (each(spellings("Box", "1")), each(spellings("Box", "1")))
+  expect sketch("row {one} seats 2\nunusable row {other} seats 1") == ["Box 1: x 2"]
+  expect sketch("row {one} seats 2\nrow {other} seats 2") fails Mistake {
+    line: 3,
+    message: "row Box 1 is described twice",
   }
 }
 
