@@ -38,4 +38,5 @@
 - A packet with an odd number of colors gets a sheet that's printed anyway, with one side unused.
 - A usable seat that never shows anything still gets a card, with no sheets.
 - Cards are numbered in the order in which their seats first appear, from the top left.
+- Extra spaces in a row's or a color's name are dropped, but capitals count: `a` and `A` are two rows.
 - A color can't be named `down` or `-`, or have a `/` in its name.

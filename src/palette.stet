@@ -17,7 +17,7 @@ pub fn Palette.new() -> Palette { Palette { inks: [] } }
 // Reads the rest of a line such as `color V verde #0a7d3b`.
 pub fn Palette.declare(edit self, edit line: Line) {
   letter = line.value("one letter or digit to stand for the color", parse_letter)
-  name = line.word("the color's name")
+  name = line.name("the color's name")
   hex = line.value("a color such as #0a7d3b", parse_hex)
   if name == down {
     fail line.mistake("\"{down}\" means no sheet, so it can't name a color")
@@ -53,5 +53,8 @@ pub fn Palette.read_paint(self, edit line: Line) -> Color? {
 }
 
 pub fn Palette.read_color(self, edit line: Line) -> Color {
-  line.value("a declared color", word => @inks.find_where(ink => ink.name == word))
+  line.value("a declared color", word => {
+    name = try script.parse_name(word)
+    @inks.find_where(ink => ink.name == name)
+  })
 }

@@ -80,6 +80,14 @@ pub fn Line.value<T: Owned>(edit self, wanted: Str, parse: fn(Str) -> T?) -> T {
   parse(word) else fail @unexpected(wanted, word)
 }
 
+pub fn Line.name(edit self, wanted: Str) -> Text { @value(wanted, parse_name) }
+
+// A name is single-spaced, so that two can't differ by spaces that don't show in print.
+pub fn parse_name(word: Str) -> Text? {
+  parts = unicode.words(word)
+  if parts.is_empty() { none } else { parts.join(" ") }
+}
+
 pub fn Line.count(edit self, wanted: Str) -> Count {
   @value("{wanted} from 1 to {max_number.with_commas()}", parse_count)
 }

@@ -102,7 +102,7 @@ pub fn parse(text: Str) -> Stand {
         name = line.word("the stand's name")
       }
       "row" => {
-        names: List<Text> = [line.word("the row's name")]
+        names: List<Text> = [line.name("the row's name")]
         add_rows(edit rows, names, edit line)
       }
       "rows" => {
@@ -204,7 +204,7 @@ fn mark_unusable(edit rows: Map<Text, List<Seat>>, edit line: Line) {
   claim are_laid_out(rows)
 
   names: List<Text> = match line.word("row or rows") {
-    "row" => [line.word("the row's name")]
+    "row" => [line.name("the row's name")]
     "rows" => read_row_range(edit line)
     other => fail line.unexpected("row or rows", other)
   }
