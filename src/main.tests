@@ -121,6 +121,15 @@ test "cards in Portuguese" with scenarios {
   })
 }
 
+test "a count of seats in Portuguese has no comma, which would be a decimal point" with scenarios {
+  with_tool(() => {
+    write_file("stand", "stand Norte\nrows 2-1 seats 600")
+    write_file("show", samples.heading + "scene S\nfill verde\nhold 2s")
+    expect output_of("cards stand show --lang pt").lines()[0] == "CARTÃO 1 (1.200 assentos)"
+    expect output_of("cards stand show").lines()[0] == "CARD 1 (1,200 seats)"
+  })
+}
+
 test "packing" with scenarios {
   with_tool(() => {
     expect output_of("packing stand show") == """
