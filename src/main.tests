@@ -130,6 +130,20 @@ test "a count of seats in Portuguese has no comma, which would be a decimal poin
   })
 }
 
+test "no number on a card or a slip in Portuguese has a comma in it" with scenarios {
+  with_tool(() => {
+    // There are over a thousand cards, cues, seats in a row and seats that share a card.
+    write_file("stand", "stand Norte\nrows 1002-1001 seats 1001")
+    write_file(
+      "show",
+      samples.heading + "scene S\nbox 1001 1 verde at 1 1\nwipe right by 1 every 2s",
+    )
+    printed = output_of("cards stand show --lang pt{each("", " --html")}")
+    expect printed.contains("CARTÃO 1002") and printed.contains("sinal 1002")
+    for digit in 0..=9 { expect not printed.contains(",{digit}") }
+  })
+}
+
 test "packing" with scenarios {
   with_tool(() => {
     expect output_of("packing stand show") == """
