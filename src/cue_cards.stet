@@ -82,8 +82,7 @@ pub fn as_text(compiled: Plan, design: Show, seating: Stand, language: Language)
   var blocks = List<Text>()
   for index, card in compiled.cards {
     seats = seats_by_card[index]
-    count = seats.size.with_noun(language.say(:seat), language.say(:seats))
-    var block = "{language.say(:card)} {index + 1} ({count})\n"
+    var block = "{language.say(:card)} {index + 1} ({language.count_seats(seats.size)})\n"
     for row in seats.chunks_by(seat => seat.spot.y) {
       numbers = wording.number_runs(row.map(seat => seat.number))
       block.add("{language.say(:row)} {seating.row_name(row[0])}: {numbers}\n")

@@ -13,6 +13,7 @@ pub table Phrase | en: Str                     | pt: Str {
   flip           | "flip to"                   | "vire para"
   swap           | "swap to"                   | "troque para"
   lower          | "lower"                     | "abaixe"
+  thousands      | ","                         | "."
   idle           | "Nothing to hold up. Sing!" | "Nada para levantar. Cante!"
 }
 
@@ -21,4 +22,9 @@ pub fn Language.say(self, phrase: Phrase) -> Text {
     :en => phrase.en
     :pt => phrase.pt
   }
+}
+
+// As in "1,200 seats" or "1.200 assentos".
+pub fn Language.count_seats(self, count: Int) -> Text {
+  count.with_noun(@say(:seat), @say(:seats)).replace(",", @say(:thousands))
 }
