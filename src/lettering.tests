@@ -41,6 +41,10 @@ test "each accent has its own mark" {
     """
 }
 
+test "a heart from an emoji keyboard is the font's heart" {
+  expect picture_of("text ♥\u{fe0f} verde", 7, 7) == picture_of("text ♥ verde", 7, 7)
+}
+
 expect picture_of("text - verde scale 2", 8, 4) == "........ .VVVVVV. .VVVVVV. ........"
 
 expect mistake_in("scene S\ntext a€ verde")
