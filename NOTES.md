@@ -34,6 +34,7 @@
 - What can't be centered exactly goes half a spot to the left or up, or the other way if it's larger
   than the stand.
 - The rows of a piece of art have to be indented alike, with no blank line between them.
+- `text` skips invisible characters, and any kind of space is a space.
 - Accents go above or below the 7 rows that `at` and `center` place.
 - A packet with an odd number of colors gets a sheet that's printed anyway, with one side unused.
 - A usable seat that never shows anything still gets a card, with no sheets.

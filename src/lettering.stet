@@ -61,10 +61,22 @@ fn ink_row(row: Str, color: Color) -> List<Color?> {
   row.bytes.map(pixel => if pixel == '#' { some(color) } else { none })
 }
 
+// Pasted text has characters that don't show, such as the one that makes a heart an emoji, and
+// spaces of several kinds.
+fn as_seen(typed: Str) -> Text? {
+  var seen = ""
+  for letter in typed.chars {
+    if unicode.is_default_ignorable(letter) { continue }
+    seen.push_char(if letter.is_space() { ' ' } else { letter })
+  }
+
+  if seen.is_blank() { none } else { seen }
+}
+
 // Reads the rest of a line such as `text "VAMOS" branco scale 2 at 5 3`. Each letter is a stamp of
 // its own, so that a warning can name it.
 pub fn read_text(edit line: Line, colors: Palette, grid: Extent) -> List<Stamp> {
-  words = unicode.upper(line.word("the words"))
+  words = unicode.upper(line.value("the words", as_seen))
   color = colors.read_color(edit line)
   scale = figures.read_scale(edit line)
   var glyphs = List<Glyph>()
