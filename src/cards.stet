@@ -12,7 +12,10 @@ pub data Face { sheet: Size, side: Side }
 // From `cue` until the next step, hold up `face`, or keep the sheets down if it's none.
 pub data Step { cue: Size, face: Face? }
 
-pub data Card { packet: List<Sheet>, steps: List<Step> }
+pub type Card { pub readonly packet: List<Sheet>, pub readonly steps: List<Step> }
+  claim every j in 0..@steps.size {
+    every i in 0..j { @steps[i].cue < @steps[j].cue }
+  }
 
 pub fn color_on(packet: [Sheet], face: Face?) -> Color? {
   raised = try face
@@ -121,14 +124,16 @@ pub fn Card.new(track: [Color?], stock: [Sheet]) -> Card {
 pub fn Card.color_at(self, cue: Size) -> Color? {
   claim result == color_on(@packet, held(@steps, cue))
 
-  var holding: Face? = none
-  for at, step in @steps {
-    invariant holding == held(@steps[..at], cue)
+  obeyed = @steps.partition_point(step => step.cue <= cue)
+  proof later_steps_wait(@steps, obeyed, cue)
+  color_on(@packet, @steps[..obeyed].last()?.face)
+}
 
-    if step.cue <= cue { holding = step.face }
-  }
+proof fn later_steps_wait(steps: [Step], obeyed: Int, cue: Int) {
+  require 0 <= obeyed <= steps.size, every i in obeyed..steps.size { steps[i].cue > cue }
+  claim held(steps, cue) == held(steps[..obeyed], cue)
 
-  color_on(@packet, holding)
+  if steps.size > obeyed { later_steps_wait(steps[..steps.size - 1], obeyed, cue) }
 }
 
 // Returns the cues of the first two steps that are less than `limit` apart. `times` has the time of
