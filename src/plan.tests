@@ -1,3 +1,4 @@
+import tasks
 import ./samples { show_of }
 
 fn plan_of(scenes: Str, layout: Str) -> Plan {
@@ -43,4 +44,18 @@ test "lowering the sheet at the end is a change too" {
     later: 1,
     ..,
   }
+}
+
+// Compiles a show in a little memory, for 2,500 seats that two crossing wipes give a card each.
+fn count_cards(more_scenes: Str) -> Int {
+  scenes = "scene S\nfill verde\nwipe right by 1 every 2s\n"
+    + "scene T\nfill branco\nwipe down by 1 every 2s\n{more_scenes}"
+  tasks.isolated(limits: tasks.Limits { memory: 16 << 20 }, () => {
+    plan_of(scenes, "rows 50-1 seats 50").cards.size
+  })
+}
+
+test "smooth wipes need little memory" {
+  expect count_cards("scene U\nfill branco\nwipe left by 1 every 0.1s\nhold 2s\n".repeat(20))
+    == 2500
 }
