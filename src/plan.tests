@@ -59,3 +59,12 @@ test "smooth wipes need little memory" {
   expect count_cards("scene U\nfill branco\nwipe left by 1 every 0.1s\nhold 2s\n".repeat(20))
     == 2500
 }
+
+test "no kind of cue costs memory for the cards that don't list it" {
+  thousand_cues = each(
+    "scene U\nfill branco\nhold 2s\n".repeat(1000),
+    "scene U\nbox 50 50 branco\nwipe outward by 1 every 2s\n".repeat(40),
+    "wave up amarelo width 950 by 1 every 2s",
+  )
+  expect count_cards(thousand_cues) == 2500
+}
