@@ -1,6 +1,7 @@
 // Compiles a show for a stand: one card for each group of seats that show the same things.
 import ./cards { Card }
 import ./palette { Color }
+import ./runs { Run }
 import ./sheets { Demand }
 import ./show { Show }
 import ./stand { Seat, Stand }
@@ -97,38 +98,46 @@ pub fn compile(design: Show, seats: [Seat]) -> Plan {
 
   (tracks, assignments) = group_by_track(design, seats)
   stock = sheets.choose_stock(demands(tracks, assignments))
-  plan = Plan { cards: tracks.map(track => Card(track, stock)), assignments }
+  plan = Plan { cards: tracks.map(track => Card(runs.expand(track), stock)), assignments }
   plan.check_pace(design)
   prove every i in 0..tracks.size {
-    cards.is_unhurried(tracks[i], design.times(), design.limit)
+    cards.is_unhurried(runs.in_full(tracks[i]), design.times(), design.limit)
   } by {
-    cards.pace_spares_the_fan(plan.cards[i], tracks[i], design.times(), design.limit)
+    cards.pace_spares_the_fan(plan.cards[i], runs.in_full(tracks[i]), design.times(), design.limit)
   }
 
   plan
 }
 
 // Returns the different tracks, and which of them each seat has.
-fn group_by_track(design: Show, seats: [Seat]) -> (List<List<Color?>>, List<Assignment>) {
+fn group_by_track(design: Show, seats: [Seat]) -> (List<List<Run>>, List<Assignment>) {
   claim result.1.size == seats.size
   claim every i, given in result.1 {
     given.seat == seats[i]
       and given.card < result.0.size
-      and result.0[given.card] == design.track(given.seat.spot)
+      and runs.in_full(result.0[given.card]) == design.track(given.seat.spot)
   }
 
-  claim every track in result.0 { track.size == design.cues.size }
+  claim every track in result.0 { runs.in_full(track).size == design.cues.size }
   claim every i in 0..result.0.size {
-    every j in 0..i { result.0[i] != result.0[j] }
+    every j in 0..i { runs.in_full(result.0[i]) != runs.in_full(result.0[j]) }
   }
 
-  var tracks = List<List<Color?>>(), positions = Map<List<Color?>, Size>()
+  var tracks = List<List<Run>>(), positions = Map<List<Run>, Size>()
   var assignments = List<Assignment>()
-  for seat in seats {
+  for at, seat in seats {
+    invariant assignments.size == at
+    invariant every i, given in assignments {
+      given.seat == seats[i]
+        and given.card < tracks.size
+        and runs.in_full(tracks[given.card]) == design.track(given.seat.spot)
+    }
+
     invariant every known, i in positions { i < tracks.size and tracks[i] == known }
     invariant every i, known in tracks { positions.get(known) == i }
+    invariant every known in tracks { runs.shorten(runs.in_full(known)) == known }
 
-    track = design.track(seat.spot)
+    track = runs.shorten(design.track(seat.spot))
     card = positions.get(track) else tracks.size
     if card == tracks.size {
       positions[track] = card
@@ -141,8 +150,8 @@ fn group_by_track(design: Show, seats: [Seat]) -> (List<List<Color?>>, List<Assi
   (tracks, assignments)
 }
 
-fn demands(tracks: [List<Color?>], assignments: [Assignment]) -> List<Demand> {
-  colors_by_card = tracks.map(track => cards.colors_in(track).sorted())
+fn demands(tracks: [List<Run>], assignments: [Assignment]) -> List<Demand> {
+  colors_by_card = tracks.map(track => cards.colors_in(runs.expand(track)).sorted())
   var seats_by_colors = Map<List<Color>, Size>()
   for given in assignments {
     seats_by_colors.get_or_insert(colors_by_card[given.card], 0) += 1
