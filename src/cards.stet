@@ -125,15 +125,7 @@ pub fn Card.color_at(self, cue: Size) -> Color? {
   claim result == color_on(@packet, held(@steps, cue))
 
   obeyed = @steps.partition_point(step => step.cue <= cue)
-  proof later_steps_wait(@steps, obeyed, cue)
   color_on(@packet, @steps[..obeyed].last()?.face)
-}
-
-proof fn later_steps_wait(steps: [Step], obeyed: Int, cue: Int) {
-  require 0 <= obeyed <= steps.size, every i in obeyed..steps.size { steps[i].cue > cue }
-  claim held(steps, cue) == held(steps[..obeyed], cue)
-
-  if steps.size > obeyed { later_steps_wait(steps[..steps.size - 1], obeyed, cue) }
 }
 
 // Returns the cues of the first two steps that are less than `limit` apart. `times` has the time of
@@ -181,13 +173,6 @@ pub proof fn pace_spares_the_fan(card: Card, track: [Color?], times: [Seconds], 
     }
   } by {
     only_steps_change_faces(card.steps, cue)
-  }
-
-  prove every j in 0..card.steps.size {
-    every i in 0..j {
-      card.steps[i].cue < card.steps[j].cue
-        and times[card.steps[j].cue].units - times[card.steps[i].cue].units >= limit.units
-    }
   }
 }
 

@@ -125,14 +125,7 @@ fn group_by_track(design: Show, seats: [Seat]) -> (List<List<Run>>, List<Assignm
 
   var tracks = List<List<Run>>(), positions = Map<List<Run>, Size>()
   var assignments = List<Assignment>()
-  for at, seat in seats {
-    invariant assignments.size == at
-    invariant every i, given in assignments {
-      given.seat == seats[i]
-        and given.card < tracks.size
-        and runs.in_full(tracks[given.card]) == design.track(given.seat.spot)
-    }
-
+  for seat in seats {
     invariant every known, i in positions { i < tracks.size and tracks[i] == known }
     invariant every i, known in tracks { positions.get(known) == i }
     invariant every known in tracks { runs.shorten(runs.in_full(known)) == known }

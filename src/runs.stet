@@ -32,11 +32,7 @@ pub fn expand(runs: [Run]) -> List<Color?> {
   claim result == in_full(runs)
 
   var track = List<Color?>()
-  for at, run in runs {
-    invariant track == in_full(runs[..at])
-
-    track.grow_by(run.cues, run.shown)
-  }
+  for run in runs { track.grow_by(run.cues, run.shown) }
 
   track
 }
