@@ -9,7 +9,17 @@
 - **Fewer sheets, or fewer kinds of sheet?** They can conflict. Every packet gets the fewest sheets,
   and then the kinds are kept few, though not always the fewest possible.
 - **Is there a largest stand?** The spec gives none, so any number up to 2,147,483,647 is accepted.
-  A slip such as `seats 200000000` therefore runs out of memory instead of being refused.
+  A slip such as `seats 200000000` therefore runs out of memory instead of being refused. So does a
+  huge gap, range of seats or wave's width. Limits on a stand's size and on a show's cues would
+  stop that.
+- **Should `cards` and `packing` give the warnings too?** Only `check` and `plan` do, so organizers
+  who go straight to the cards aren't told of a lost letter. They could go to standard error.
+- **Should a line of the background get a warning?** If two boxes leave a thin line of the `fill`
+  showing, and it falls in an aisle, there's none, since a fill is never taken for a detail.
+- **Should `row 20-11` be refused?** It makes one row that's named 20-11, though it may be a slip for
+  `rows`. Refusing it would rule out names such as 2-1, for tier 2, row 1.
+- **Is there a longest card?** There's no limit, and a slip isn't split, so one that has more lines
+  than fit on a page may not print whole.
 
 ## Rules that must always hold
 1. If we all follow our cards, every usable seat shows the designed color at every cue.
@@ -23,11 +33,12 @@
 ## Other rules
 - Sheets are down before the first cue and wherever a scene draws nothing. A last cue lowers them all.
 - The design is never squeezed around an aisle: what falls there is lost.
-- The picture is centered on the seats. If every row starts with a `gap` or an `aisle`, the picture
-  has as much room again on the right, whatever the rows end with.
+- The picture is centered on the seats. If every row of seats starts with a `gap` or an `aisle`, the
+  picture has as much room again on the right, whatever the rows end with.
 - A letter or art gets a warning if it loses any spot, and a stripe or a shape if it loses half or
   more. Spots under a later layer don't count, and nor do a stripe's past the end of a row.
-- A letter, art or shape that runs off the edge of the stand always gets a warning.
+- A letter, art or shape that runs off the edge of the stand always gets a warning. An oval or a
+  diamond is judged by the rectangle that it's drawn in, even where its tips are too thin to show.
 - A scene draws before it's shown, and a `wipe` comes before its `hold` or `wave`.
 - A `hold` after a wipe or a wave lengthens its last cue, which always shows the whole picture.
 - A wave that moves by more than its width is refused, since it would skip seats.

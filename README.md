@@ -82,6 +82,7 @@ stand, aisles included. Either may be `center`, which is the default.
 ## What's proved, and what's tested
 These are proved, for every stand and show that's accepted:
 - No two seats have the same spot, or the same row and number.
+- From left to right, the middle of the picture is the middle of the seats.
 - Every usable seat has one card, and following it shows the design's color at every cue.
 - Seats share a card exactly if they show the same things, and each step on a card is a change.
 - Each packet has every color that its card calls for, on the fewest sheets possible.
@@ -111,4 +112,5 @@ imaginary fans and packers work from the printed text alone, and compares what t
 and the previews with a separate model. Each show is tried at the longest limit that it can keep,
 and at a tenth of a second more. Nothing tests how a browser lays out the slips or the storyboard.
 
-A stadium of 80,000 seats with 221 cues takes under a second for any command.
+A stadium of 80,000 seats with 221 cues takes a second or two at most for any command. Its slips
+come to 380 MB of HTML.
