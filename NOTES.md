@@ -1,25 +1,12 @@
 # Notes
 
 ## Open questions
-- **What should happen when a design is faster than the limit?** Slowing it down or dropping a
-  change would alter the show behind the organizers' backs, so it's refused, with the seat and the
-  cues at fault.
-- **What counts as changing sheets?** The safer reading is taken: raising the first sheet, turning
-  one over, swapping it and lowering it at the end all count.
-- **Fewer sheets, or fewer kinds of sheet?** They can conflict. Every packet gets the fewest sheets,
-  and then the kinds are kept few, though not always the fewest possible.
 - **Is there a largest stand?** The spec gives none, so any number up to 2,147,483,647 is accepted.
   A slip such as `seats 200000000` therefore runs out of memory instead of being refused. So does a
   huge gap, range of seats or wave's width. Limits on a stand's size and on a show's cues would
   stop that.
 - **Should `cards` and `packing` give the warnings too?** Only `check` and `plan` do, so organizers
   who go straight to the cards aren't told of a lost letter. They could go to standard error.
-- **Should a line of the background get a warning?** If two boxes leave a thin line of the `fill`
-  showing, and it falls in an aisle, there's none, since a fill is never taken for a detail.
-- **Should `row 20-11` be refused?** It makes one row that's named 20-11, though it may be a slip for
-  `rows`. Refusing it would rule out names such as 2-1, for tier 2, row 1.
-- **Is there a longest card?** There's no limit, and a slip isn't split, so one that has more lines
-  than fit on a page may not print whole.
 
 ## Rules that must always hold
 1. If we all follow our cards, every usable seat shows the designed color at every cue.
@@ -29,6 +16,13 @@
 5. Seats with identical instructions share one card, and a card lists only real changes.
 6. I carry no more sheets than my colors need, at two colors to a sheet.
 7. If part of a letter lands where nobody can hold it up, the organizers are told.
+
+## Decided by the owner
+- A show that's too fast is refused. Raising, flipping, swapping and lowering all count as changes.
+- Fewest sheets in a packet comes before fewest kinds.
+- A line of the `fill` that falls in an aisle gets no warning.
+- `row 20-11` is one row of that name.
+- A card has no limit on its length.
 
 ## Other rules
 - Sheets are down before the first cue and wherever a scene draws nothing. A last cue lowers them all.

@@ -30,9 +30,11 @@ day, a leader calls the numbered cues, and each fan acts only on the cues that t
       cue 12  0:40  flip to  amarelo  sheet 1
       cue 16  1:02  lower
 
-A sheet such as `verde/-` is printed on one side. The exit code is 0 even with warnings, 1 for a
-mistake in a file or a show that's too fast, 2 for a wrong command line or an unreadable file, and 3
-if output was lost.
+A sheet such as `verde/-` is printed on one side. A card can be of any length, and a slip that's
+longer than a page may not print whole.
+
+The exit code is 0 even with warnings, 1 for a mistake in a file or a show that's too fast, 2 for a
+wrong command line or an unreadable file, and 3 if output was lost.
 
 ## The stand file
 Rows go from the top, and seats from the left, as seen from the pitch. In both files, `//` starts a
