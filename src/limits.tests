@@ -1,6 +1,10 @@
 // The limits on the size of a stand and of a show.
+import tasks
 import server/scenarios { CommandResult, run_command, write_file }
 import ./main as program
+import ./script { Mistake }
+import ./show_file
+import ./stand
 
 const too_wide = "a row can have at most 2,000 columns"
 const too_tall = "a stand can have at most 200 rows"
@@ -80,4 +84,119 @@ test "a show may have exactly 10,000 cues" with scenarios {
     expect run_on("cards", "row A seats 1", "wave right branco width 9998 by 1 every 1s")
       == CommandResult { stdout }
   })
+}
+
+// What's wrong with the two files, if anything. Reading them has to take little memory.
+fn mistake_in(layout: Str, showing: Str = "hold 2s") -> Mistake? {
+  tasks.isolated(limits: tasks.Limits { memory: 64 << 20 }, () => {
+    seating = stand.parse(stand_heading + layout) catch e { return some(e) }
+    _ = show_file.parse(show_heading + showing, seating.extent) catch e { return some(e) }
+    none
+  })
+}
+
+fn refusal_if(is_over: Bool, line: Int, message: Str) -> Mistake? {
+  if is_over { Mistake { line, message } } else { none }
+}
+
+// Ways to take up `N` columns.
+const stretches: List<Text> = ["seats N", "seats 1-N", "seats N-1", "aisle N", "gap N"]
+
+test "a row is refused exactly if its seats, aisles and gaps come to over 2,000" {
+  (before, after, others) = each(
+    ("", "", 0),
+    ("seats 5001-5007", "", 7),
+    ("aisle 1999", "", 1999),
+    ("", "gap 7", 7),
+    ("gap 1", "seats 9002-9001 aisle 3", 6),
+  )
+  columns = each(2000, 2001)
+  stretch = each(stretches).replace("N", "{columns - others}")
+  expect mistake_in("row Z seats 2000\n{each("row A", "rows 1-2")} {before} {stretch} {after}")
+    == refusal_if(columns > 2000, 3, too_wide)
+}
+
+test "a stand is refused at the first line that takes it over 200 rows" {
+  (names, added) = each(("row X", 1), ("rows A-Z", 26), ("rows C-A", 3), ("rows 1199-1001", 199))
+  rows = each(200, 201)
+  layout = "rows 1-{rows - added} seats 1\n{names} {each("seats 1", "gap 1")}"
+  expect mistake_in(layout) == refusal_if(rows > 200, 3, too_tall)
+  expect mistake_in("{layout}\nrow Extra seats 1")
+    == Mistake { line: if rows > 200 { 3 } else { 4 }, message: too_tall }
+}
+
+test "a show is refused at the line that leaves no room for the last of 10,000 cues" {
+  (statement, added) = each(
+    ("hold 2s", 1),
+    ("wipe right by 1 every 1s", 10),
+    ("wipe outward by 2 every 1s", 3),
+    ("wave left branco width 5 by 4 every 1s", 4),
+    ("wave up down width 9000 by 1 every 1s", 9001),
+  )
+  cues = each(10_000, 10_001)
+
+  // This wave takes a cue more than its width. A `hold` that only lengthens a cue takes none.
+  opening = "wave down branco width {cues - added - 2} by 1 every 1s\nhold 1s\n"
+  expect mistake_in("row A seats 10", "{opening}scene Dois\n{statement}\nhold 1s")
+    == refusal_if(cues > 10_000, 10, too_long)
+}
+
+// These go past 32 bits, past 64 and past 128.
+const huge_numbers: List<Text> = [
+  "200000000",
+  "2147483647",
+  "2147483648",
+  "9223372036854775807",
+  "9223372036854775808",
+  "1" + "0".repeat(50),
+]
+
+test "a size past a limit gets that limit's refusal, however large the number" {
+  huge = each(huge_numbers)
+  for stretch in stretches {
+    expect mistake_in("row A seats 5001-5002 {stretch.replace("N", huge)}")
+      == Mistake { line: 2, message: too_wide }
+  }
+
+  for range in ["1-{huge}", "{huge}-1"] {
+    expect mistake_in("row A seats 1\nrows {range} gap 1") == Mistake { line: 3, message: too_tall }
+  }
+
+  for stride in [1, 10_000] {
+    expect mistake_in("row A seats 1", "wave up branco width {huge} by {stride} every 1s")
+      == Mistake { line: 7, message: too_long }
+  }
+}
+
+test "a huge range in `unusable` is refused for the first row or seat that doesn't exist" {
+  huge = each(huge_numbers)
+  (statement, message) = each(
+    ("row 2 seats 3 1-{huge}", "row 2 has no seat 2001"),
+    ("row 2 seats {huge}-1", "row 2 has no seat {huge}"),
+    ("rows 1-{huge} seats 1", "there's no row 3 above this line"),
+    ("rows {huge}-1 seats 1", "there's no row {huge} above this line"),
+    ("rows 2-{huge} seats 1999-{huge}", "row 2 has no seat 2001"),
+  )
+  expect mistake_in("rows 1-2 seats 2000\nunusable {statement}") == Mistake { line: 3, message }
+}
+
+test "a huge number is good wherever it adds no columns, rows or cues" {
+  layout = "rows 2147483647-2147483646 seats 2147483646-2147483647\n"
+    + "unusable rows 2147483646-2147483647 seats 2147483647"
+  showing = each(
+    "stripes diagonal N verde branco\nhold Ns",
+    "box N N branco\noval N N verde at N N\ndiamond N N branco\nhold 2s",
+    "text GOL branco scale N at N N\nart scale N\nVB\nend\nhold 2s",
+    "wipe right by N every Ns",
+    "wave right branco width N by N every Ns",
+  )
+  expect mistake_in(layout, showing.replace("N", "2147483647")) is none
+}
+
+test "a short range of numbers over 2,147,483,647 is a mistake, but not one of size" {
+  range = each("2147483647-2147483648", "{"9".repeat(30)}-{"9".repeat(29)}8")
+  expect mistake_in("row A seats {range}")?.message
+    == "expected a count such as 20, or numbers such as 101-120, but found \"{range}\""
+  expect mistake_in("rows {range} seats 1")?.message
+    == "expected rows such as 20-1 or A-F, but found \"{range}\""
 }

@@ -23,6 +23,8 @@ type Draft {
 
 // Reads a show for a stand of this extent.
 pub fn parse(text: Str, extent: Extent) -> Show {
+  claim if succeeds { result.cues.size <= 10_000 }
+
   var draft = Draft { extent }, lines = script.lines(text)
   loop {
     var line = lines.pop_front() else break

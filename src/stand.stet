@@ -36,6 +36,9 @@ pub type Stand {
     every i in 0..j { @rows[i].name != @rows[j].name }
   }
   claim is_centered(@rows, @extent.width)
+  claim @rows.size <= 200 and every row in @rows {
+    every seat in row.seats { seat.spot.x < 2000 }
+  }
 
 // The middle of the picture is the middle of the seats: in a mirror, none is further out.
 spec fn is_centered(rows: [Row], width: Int) -> Bool {
