@@ -1,10 +1,6 @@
 # Notes
 
 ## Open questions
-- **Is there a largest stand?** The spec gives none, so any number up to 2,147,483,647 is accepted.
-  A slip such as `seats 200000000` therefore runs out of memory instead of being refused. So does a
-  huge gap, range of seats or wave's width. Limits on a stand's size and on a show's cues would
-  stop that.
 - **Should `cards` and `packing` give the warnings too?** Only `check` and `plan` do, so organizers
   who go straight to the cards aren't told of a lost letter. They could go to standard error.
 
@@ -16,6 +12,8 @@
 5. Seats with identical instructions share one card, and a card lists only real changes.
 6. I carry no more sheets than my colors need, at two colors to a sheet.
 7. If part of a letter lands where nobody can hold it up, the organizers are told.
+8. A stand or show past a limit is refused at once, with its line, however large the number. None
+   within the limits is refused for its size.
 
 ## Decided by the owner
 - A show that's too fast is refused. Raising, flipping, swapping and lowering all count as changes.
@@ -25,6 +23,9 @@
 - A card has no limit on its length.
 
 ## Other rules
+- A number over 2,147,483,647 gets a limit's refusal if it takes the file past that limit. Otherwise
+  it's a mistake of its own, except as a wave's width or a time.
+- A line is held to the limits before its rows or seats are checked for repeats.
 - Sheets are down before the first cue and wherever a scene draws nothing. A last cue lowers them all.
 - The design is never squeezed around an aisle: what falls there is lost.
 - The picture is centered on the seats. If every row of seats starts with a `gap` or an `aisle`, the

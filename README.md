@@ -81,9 +81,21 @@ A scene draws its picture in layers, and then says how it's shown.
 `at` gives the column and the row of the top left corner, counted from 1 at the top left of the
 stand, aisles included. Either may be `center`, which is the default.
 
+## Limits
+| At most | Counting |
+|-|-|
+| 2,000 columns in a row | all its seats, aisles and gaps |
+| 200 rows | those without seats too |
+| 10,000 cues | the last too, which lowers the sheets |
+
+Every command refuses the first line that goes past a limit, as it does any mistake. For cues, that's
+the `hold`, `wipe` or `wave` that leaves no room for the last one. The limits are on how many there
+are, so `seats 5001-5020` and `rows 1002-1001` are good, and so are huge shapes and scales.
+
 ## What's proved, and what's tested
 These are proved, for every stand and show that's accepted:
 - No two seats have the same spot, or the same row and number.
+- There are at most 200 rows and 10,000 cues, and no seat is past column 2,000.
 - From left to right, the middle of the picture is the middle of the seats.
 - Every usable seat has one card, and following it shows the design's color at every cue.
 - Seats share a card exactly if they show the same things, and each step on a card is a change.
@@ -101,6 +113,8 @@ no rushed seat through, and refuses a show only if some seat really is rushed.
 The proofs start from the stand and the design as they were read, and stop before the results are
 put into words. So these are only tested:
 - Reading the two files: which seats there are, the limit and the cues' times.
+- The rest of the limits on size: that a gap after the last seat counts, that the refusal is quick
+  and names the right line, and that nothing within them is refused.
 - What stripes, shapes, letters, wipes and waves look like, and which layer is on top. The font is
   only checked for glyphs that are ragged or alike, and a few letters are compared pixel by pixel.
 - Warnings about stripes and shapes, what each warning says, and that none is needless.

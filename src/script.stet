@@ -11,6 +11,10 @@ const max_number = 2_147_483_647
 
 pub type Count = Int where 1 <= it <= max_number
 
+// A number that counts toward a limit on size. It may have any number of digits, so that it's that
+// limit which refuses it. One that's too large for a Size is read as the largest.
+pub type Amount = Size where it >= 1
+
 // A line that isn't blank, with the words that haven't been read yet.
 pub type Line {
   pub readonly number: Int,
@@ -88,11 +92,15 @@ pub fn parse_name(word: Str) -> Text? {
   if parts.is_empty() { none } else { parts.join(" ") }
 }
 
-pub fn Line.count(edit self, wanted: Str) -> Count {
-  @value("{wanted} from 1 to {max_number.with_commas()}", parse_count)
-}
+pub fn Line.count(edit self, wanted: Str) -> Count { @value(in_range(wanted), parse_count) }
 
-pub fn parse_count(word: Str) -> Count? { Count.of(try word.parse_digits(10)) }
+pub fn Line.amount(edit self, wanted: Str) -> Amount { @value(in_range(wanted), parse_amount) }
+
+fn in_range(wanted: Str) -> Text { "{wanted} from 1 to {max_number.with_commas()}" }
+
+fn parse_count(word: Str) -> Count? { Count.of(try word.parse_digits(10)) }
+
+pub fn parse_amount(word: Str) -> Amount? { Amount.of(try word.parse_size_clamped()) }
 
 // Reads the next word if it's this keyword.
 pub fn Line.accept(edit self, keyword: Str) -> Bool {

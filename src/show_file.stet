@@ -9,6 +9,8 @@ import ./show { Cue, Effect, Interval, Scene, Show, Wave }
 import ./stand { Extent }
 import ./sweep { Direction, Edge }
 
+const max_cues = 10_000
+
 // The show so far. `clock` is when the next cue would start.
 type Draft {
   extent: Extent,
@@ -20,6 +22,7 @@ type Draft {
   cues: List<Cue> = [],
   clock: Seconds = 0,
 }
+  claim @cues.size < max_cues  // There's room for the last cue, which lowers the sheets.
 
 // Reads a show for a stand of this extent.
 pub fn parse(text: Str, extent: Extent) -> Show {
@@ -143,7 +146,7 @@ fn Draft.wave(edit self, edit line: Line) {
   direction = read_direction(edit line)
   paint = @palette.read_paint(edit line)
   line.keyword("width")
-  width = line.count("a width")
+  width = line.amount("a width")
   speed = read_speed(edit line)
   if speed.stride > width {
     fail line.mistake("a wave that moves by more than its width would skip seats")
@@ -157,6 +160,10 @@ fn Draft.wave(edit self, edit line: Line) {
 
 fn Draft.add_cue(edit self, line: Line, effect: Effect, length: Interval) {
   scene = @current_scene(line.number)
+  if @cues.size + 1 >= max_cues {
+    fail line.mistake("a show can have at most {max_cues.with_commas()} cues")
+  }
+
   @cues.push(Cue { time: @clock, scene, effect, line: line.number })
   @wait(line, length)
 }

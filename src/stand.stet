@@ -1,6 +1,9 @@
 // A stand is a grid as it's seen from the pitch, in which only some spots have a seat.
 import ./script { Count, Line, Mistake }
 
+const max_columns = 2000
+const max_rows = 200
+
 // Counted from 0, at the top left.
 pub data Spot { x: Int, y: Int }
 
@@ -57,7 +60,9 @@ spec fn spans(rows: [Row], x: Int) -> Bool {
 }
 
 spec fn are_laid_out(rows: Map<Text, List<Seat>>) -> Bool {
-  every y, row in rows.entry_list() { is_laid_out(row.value, y) }
+  rows.size <= max_rows and every y, row in rows.entry_list() {
+    is_laid_out(row.value, y) and every seat in row.value { seat.spot.x < max_columns }
+  }
 }
 
 // A row at a time from the top, and from the left in each. So no seat comes twice.
@@ -105,7 +110,7 @@ pub fn parse(text: Str) -> Stand {
         name = line.word("the stand's name")
       }
       "row" => {
-        names: List<Text> = [line.name("the row's name")]
+        names = RowNames.one(line.name("the row's name"))
         add_rows(edit rows, names, edit line)
       }
       "rows" => {
@@ -148,22 +153,28 @@ fn width_of(rows: [Row]) -> Int {
   right + 1 + left
 }
 
-fn add_rows(edit rows: Map<Text, List<Seat>>, names: [Text], edit line: Line) {
+fn add_rows(edit rows: Map<Text, List<Seat>>, names: RowNames, edit line: Line) {
   proved require are_laid_out(rows)
   claim are_laid_out(rows)
 
+  if rows.size + names.size() > max_rows {
+    fail line.mistake("a stand can have at most {max_rows} rows")
+  }
+
   columns = read_columns(edit line)
-  for name in names {
+  for i in 0..names.size() {
+    name = names.at(i)
     if rows.has(name) { fail line.mistake("row {name} is described twice") }
     y = rows.size
     rows[name] = columns.map((number, x) => Seat { number, spot: Spot { x, y } })
   }
 }
 
+// From left to right, and within the limit.
 spec fn go_rightward(columns: Map<Int, Int>) -> Bool {
   entries = columns.entry_list()
   every j in 0..entries.size {
-    entries[j].value >= 0 and every i in 0..j { entries[i].value < entries[j].value }
+    0 <= entries[j].value < max_columns and every i in 0..j { entries[i].value < entries[j].value }
   }
 }
 
@@ -178,16 +189,21 @@ fn read_columns(edit line: Line) -> Map<Int, Int> {
     invariant every entry in columns.entry_list() { entry.value < x }
 
     match line.word("seats, aisle or gap") {
-      "aisle" | "gap" => x += line.count("a width")
+      "aisle" | "gap" => {
+        x += line.amount("a width")
+        check_columns(x, line)
+      }
       "seats" => {
         numbers = line.value("a count such as 20, or numbers such as 101-120", word => {
-          count = script.parse_count(word) else return number_range(word)
-          sequence(last_number + 1, last_number + count)
+          count = script.parse_amount(word) else return number_range(word, max_columns)
+          Range(last_number + 1, last_number + count)
         })
 
-        for number in numbers {
+        check_columns(x + numbers.size(), line)
+        for i in 0..numbers.size() {
           invariant x >= 0 and go_rightward(columns)
 
+          number = numbers.at(i)
           if columns.has(number) { fail line.mistake("two seats have the number {number}") }
           columns[number] = x
           x += 1
@@ -201,57 +217,96 @@ fn read_columns(edit line: Line) -> Map<Int, Int> {
   }
 }
 
+fn check_columns(count: Int, line: Line) {
+  if count > max_columns {
+    fail line.mistake("a row can have at most {max_columns.with_commas()} columns")
+  }
+}
+
 // Reads `row A seats 3 7-9` or `rows A-C seats 3`.
 fn mark_unusable(edit rows: Map<Text, List<Seat>>, edit line: Line) {
   proved require are_laid_out(rows)
   claim are_laid_out(rows)
 
-  names: List<Text> = match line.word("row or rows") {
-    "row" => [line.name("the row's name")]
+  names: RowNames = match line.word("row or rows") {
+    "row" => :one(line.name("the row's name"))
     "rows" => read_row_range(edit line)
     other => fail line.unexpected("row or rows", other)
   }
 
   line.keyword("seats")
-  var numbers = read_seat_numbers(edit line)
-  while not line.is_done() { numbers += read_seat_numbers(edit line) }
-  for name in names {
+  var ranges: List<Range> = [read_seat_numbers(edit line)]
+  while not line.is_done() { ranges.push(read_seat_numbers(edit line)) }
+  for i in 0..names.size() {
     invariant are_laid_out(rows)
 
+    name = names.at(i)
     edit seats = rows.get(name) else fail line.mistake("there's no row {name} above this line")
-    for number in numbers {
-      edit seat = seats.first_where(each => each.number == number)
-        else fail line.mistake("row {name} has no seat {number}")
-      seat.is_usable = false
+    for numbers in ranges {
+      for j in 0..numbers.size() {
+        edit seat = seats.first_where(each => each.number == numbers.at(j))
+          else fail line.mistake("row {name} has no seat {numbers.digits_at(j)}")
+        seat.is_usable = false
+      }
     }
   }
 }
 
-fn read_seat_numbers(edit line: Line) -> List<Int> {
-  line.value("a seat's number, or numbers such as 7-9", number_range)
+fn read_seat_numbers(edit line: Line) -> Range {
+  line.value("a seat's number, or numbers such as 7-9", word => number_range(word, max_columns))
 }
 
-fn read_row_range(edit line: Line) -> List<Text> {
+// The rows that a line is about. A range of letters holds their codes.
+type RowNames = one(Text) | numbers(Range) | letters(Range)
+
+fn RowNames.size(self) -> Int {
+  match self {
+    :one(_) => 1
+    :numbers(range) | :letters(range) => range.size()
+  }
+}
+
+fn RowNames.at(self, i: Int) -> Text {
+  match self {
+    :one(name) => name
+    :numbers(range) => range.digits_at(i)
+    :letters(range) => "{Char(u8(range.at(i)))}"
+  }
+}
+
+fn read_row_range(edit line: Line) -> RowNames {
   line.value("rows such as 20-1 or A-F", word => {
     if not word.has('-') { return none }  // A lone number would look like a count.
-    numbers = number_range(word) else return letter_range(word)
-    numbers.map(number => "{number}")
+    numbers = number_range(word, max_rows) else return letter_range(word)
+    RowNames.numbers(numbers)
   })
 }
 
-// Reads `7`, `7-9` or `9-7`.
-fn number_range(word: Str) -> List<Int>? {
-  (first, last) = word.cut('-')
-  sequence(try script.parse_count(first), try script.parse_count(last else first))
+// Reads `7`, `7-9` or `9-7`. Its ends have to be Counts, unless it has more than `limit` numbers,
+// since then the caller has a better reason to refuse it.
+fn number_range(word: Str, limit: Int) -> Range? {
+  (from, to) = word.cut('-')
+  (first, last) = (try script.parse_amount(from), try script.parse_amount(to else from))
+  range = Range { first, last, first_digits: from[from.skip(0, "0")..] }
+  if Count.of(max(first, last)) is none and range.size() <= limit { none } else { range }
 }
 
-fn letter_range(word: Str) -> List<Text>? {
+fn letter_range(word: Str) -> RowNames? {
   [first, '-', last] = word.bytes else return none
   if first is not 'A'..='Z' or last is not 'A'..='Z' { return none }
-  sequence(first, last).map(code => "{Char(u8(code))}")
+  RowNames.letters(Range(first, last))
 }
 
-// Counts up or down from `first` to `last`, inclusive.
-fn sequence(first: Int, last: Int) -> List<Int> {
-  List.filled_by((last - first).abs() + 1, i => first + i * (last - first).sign())
+// Counts up or down from `first` to `last`, inclusive. A slip can make it too long to list, and can
+// make its first number too large for `first` to hold exactly.
+data Range { first: Int, last: Int, first_digits: Text }
+
+fn Range.new(first: Int, last: Int) -> Range { Range { first, last, first_digits: "{first}" } }
+
+fn Range.size(self) -> Int { (@last - @first).abs() + 1 }
+
+fn Range.at(self, i: Int) -> Int { @first + i * (@last - @first).sign() }
+
+fn Range.digits_at(self, i: Int) -> Text {
+  if i == 0 { @first_digits } else { "{@at(i)}" }
 }

@@ -23,6 +23,10 @@ test "seats keep the stadium's own numbers" {
     == ["9: 3 2 1 . 20 21 22", "10: 3 2 1 . 20 21 22"]
 }
 
+test "a range's numbers may have leading zeros" {
+  expect sketch("rows 09-010 seats 02-01\nunusable rows 010-09 seats 02") == ["9: x 1", "10: x 1"]
+}
+
 test "unusable seats keep their place and their number" {
   expect sketch("rows 1-2 seats 5\nunusable row 1 seats 1 3-4\nunusable rows 1-2 seats 5")
     == ["1: x 2 x x x", "2: 1 2 3 4 x"]
