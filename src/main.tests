@@ -221,6 +221,37 @@ test "a show that's too fast prints no cards" with scenarios {
   })
 }
 
+// The stem of an I falls in this stand's aisle.
+const split_stand = "stand Norte\nrows 7-1 seats 1 aisle 1 seats 1"
+
+test "whoever prints cards or packing lists is told of a lost letter" with scenarios {
+  with_tool(() => {
+    write_file("stand", split_stand)
+    write_file("show", samples.heading + "scene Um\ntext I branco\nhold 2s")
+    stderr = `mosaic: show:7: warning: in Um, I (character 1 of "I") loses 7 of 11 spots `
+      + "(7 in an aisle), from row 7 column 2\n"
+    stdout = """
+      CARD 1 (4 seats)
+      row 7: 1-2
+      row 1: 1-2
+      sheet 1: branco/-
+        cue 1  0:00  raise  branco  sheet 1
+        cue 2  0:02  lower
+
+      CARD 2 (10 seats)
+      row 6: 1-2
+      row 5: 1-2
+      row 4: 1-2
+      row 3: 1-2
+      row 2: 1-2
+      Nothing to hold up. Sing!
+
+      """
+    expect run_command("cards stand show") == CommandResult { stdout, stderr }
+    expect run_command("packing stand show").stderr == stderr
+  })
+}
+
 test "a mistake names its file" with scenarios {
   with_tool(() => {
     expect run_command("cards show stand") == CommandResult {
