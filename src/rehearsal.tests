@@ -1,7 +1,7 @@
 // A dress rehearsal. It writes out a generated stand and show, and has imaginary fans and packers
 // work from the printed text alone. What they do is compared with the plain model in the
 // model_*.tests files, which calls none of the program's code.
-import server/scenarios { run_command, write_file }
+import server/scenarios { CommandResult, run_command, write_file }
 import ./handouts { Handout, Tongue, from_cards, from_slips, number, seats_in, single_spaced }
 import ./main as program
 import ./model_picture { Paint, Place }
@@ -163,17 +163,17 @@ fn check_refusal(model: Model, pauses: [List<Pause>], limit: Int) {
   }
 
   result = run_command("plan stand show")
-  expect result.exit_code == 1 and result.stdout == ""
+  expect result.exit_code == 1 and result.stdout == "" and result.stderr.count("\n") == 1
+  for command in ["cards", "packing"] { expect run_command("{command} stand show") == result }
   seats = rushes.size.with_noun("seat", "seats")
   expect result.stderr.cut_text("too fast ").1
     == "for {seats}: {rushes[0]}, but the limit is {seconds(limit)}\n"
 }
 
 fn perform(model: Model) {
-  result = run_command("plan stand show")
-  expect result.exit_code == 0
+  printed = output_of("plan stand show")
   times = model.cues.map(cue => cue.clock())
-  cards = result.stdout[result.stdout.find_bytes("CARD 1 ") else panic("there's a card")..]
+  cards = printed[printed.find_bytes("CARD 1 ") else panic("there's a card")..]
   handouts = from_cards(cards, :en, times)
   expect handouts.size == model.venue.fans.size
 
@@ -188,21 +188,45 @@ fn perform(model: Model) {
     expect handout.card == cards_by_shows[shows]
   }
 
-  check_packing(result.stdout, handouts, model.venue)
-  check_overview(result.stdout, model, cards_by_shows.size)
-  check_preview(run_command("preview stand show").stdout, model)
-  check_storyboard(run_command("preview stand show --svg").stdout, model)
+  check_packing(printed, handouts, model.venue)
+  check_overview(printed, model, cards_by_shows.size)
+  check_preview(output_of("preview stand show"), model)
+  check_storyboard(output_of("preview stand show --svg"), model)
+
+  // Whoever prints the lists or the cards is given all of check's warnings.
+  warnings = as_warnings(output_of("check stand show"))
+  expect warnings.count("\n") == model.warnings.size
+  expect printed.contains(output_of("packing stand show", warnings))
 
   // Whichever form and language a fan is handed, it comes to the same.
   for tongue in Tongue.all {
     command = "cards stand show --lang {tongue.name}"
-    expect from_cards(run_command(command).stdout, tongue, times) == handouts
-    page = run_command("{command} --html").stdout
+    expect from_cards(output_of(command, warnings), tongue, times) == handouts
+    page = output_of("{command} --html", warnings)
     expect from_slips(page, tongue, times) == handouts
     for paint in Paint.all {
       expect page.count("fill='{paint.hex()}'/></svg> {paint.name}") == page.count(" {paint.name}")
     }
   }
+}
+
+// What a command prints, which has to succeed with just this on standard error.
+fn output_of(arguments: Str, stderr: Str = "") -> Text {
+  result = run_command(arguments)
+  expect result == CommandResult { stdout: result.stdout, stderr }
+  result.stdout
+}
+
+// The warnings that check has printed, as they should be on standard error.
+fn as_warnings(checked: Str) -> Text {
+  var warnings = ""
+  for line in checked.lines() {
+    warning = line.strip_prefix("  line ") else continue
+    (place, some(message)) = warning.cut_text(": ") else panic("a warning has a message")
+    warnings.add("mosaic: show:{place}: warning: {message}\n")
+  }
+
+  warnings
 }
 
 // The organizers get just the warnings that are due, and the leader the cues that the fans expect.
