@@ -1,8 +1,7 @@
 # Notes
 
 ## Open questions
-- **Should `cards` and `packing` give the warnings too?** Only `check` and `plan` do, so organizers
-  who go straight to the cards aren't told of a lost letter. They could go to standard error.
+None.
 
 ## Rules that must always hold
 1. If we all follow our cards, every usable seat shows the designed color at every cue.
@@ -14,6 +13,7 @@
 7. If part of a letter lands where nobody can hold it up, the organizers are told.
 8. A stand or show past a limit is refused at once, with its line, however large the number. None
    within the limits is refused for its size.
+9. Whoever prints cards or packing lists is given every warning that `check` gives.
 
 ## Decided by the owner
 - A show that's too fast is refused. Raising, flipping, swapping and lowering all count as changes.
@@ -26,6 +26,7 @@
 - A number over 2,147,483,647 gets a limit's refusal if it takes the file past that limit. Otherwise
   it's a mistake of its own, except as a wave's width or a time.
 - A line is held to the limits before its rows or seats are checked for repeats.
+- Warnings on standard error come before the output, and are in English even with `--lang pt`.
 - Sheets are down before the first cue and wherever a scene draws nothing. A last cue lowers them all.
 - The design is never squeezed around an aisle: what falls there is lost.
 - The picture is centered on the seats. If every row of seats starts with a `gap` or an `aisle`, the

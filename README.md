@@ -33,6 +33,10 @@ day, a leader calls the numbered cues, and each fan acts only on the cues that t
 A sheet such as `verde/-` is printed on one side. A card can be of any length, and a slip that's
 longer than a page may not print whole.
 
+`cards` and `packing` write all of `check`'s warnings to standard error, one to a line:
+
+    mosaic: final.show:37: warning: in Campeão, C (character 3 of "É CAMPEÃO!") loses 20 of 52 spots (20 in an aisle), from row 21 column 27
+
 The exit code is 0 even with warnings, 1 for a mistake in a file or a show that's too fast, 2 for a
 wrong command line or an unreadable file, and 3 if output was lost.
 
@@ -121,7 +125,7 @@ put into words. So these are only tested:
 - Which seat and cues a refusal names.
 - Keeping the kinds of sheet few.
 - All that's printed: the cards and slips in both languages, the totals and packing lists, the
-  leader's cues and the previews.
+  leader's cues, the previews, and the warnings that go with cards and packing lists.
 
 The main test is a rehearsal, in src/rehearsal.tests. It writes out generated stands and shows, has
 imaginary fans and packers work from the printed text alone, and compares what they do, the warnings

@@ -3,6 +3,7 @@ import cli
 import io
 import system
 import ./cue_cards
+import ./gaps
 import ./overview
 import ./packing
 import ./phrases { Language }
@@ -71,6 +72,16 @@ fn load(stand_path: cli.File, show_path: cli.File) -> Job {
   Job { seating, design, compiled }
 }
 
+// The cards and the packing lists have no place for warnings, so those go to standard error.
+fn load_and_warn(stand_path: cli.File, show_path: cli.File) -> Job {
+  job = load(stand_path, show_path)
+  for warning in gaps.warnings(job.design, job.seating) {
+    Log.line(diagnostic("{show_path}:{warning.line}: warning: {warning.message}"))
+  }
+
+  job
+}
+
 fn Job.overview(self) -> Text { overview.as_text(@compiled, @design, @seating) }
 
 fn Job.cards(self, options: CardOptions) -> Text {
@@ -101,8 +112,8 @@ fn run(command: Command) {
       [job.overview(), job.packing(), job.cards(CardOptions {})].join("\n")
     }
     :check(stand_path, show_path) => load(stand_path, show_path).overview()
-    :cards(stand_path, show_path, options) => load(stand_path, show_path).cards(options)
-    :packing(stand_path, show_path) => load(stand_path, show_path).packing()
+    :cards(stand_path, show_path, options) => load_and_warn(stand_path, show_path).cards(options)
+    :packing(stand_path, show_path) => load_and_warn(stand_path, show_path).packing()
     :preview(stand_path, show_path, options) => load(stand_path, show_path).preview(options)
   }
 
@@ -111,9 +122,9 @@ fn run(command: Command) {
   }
 }
 
-fn report(exit_code: u8, message: Str) -> u8 {
-  io.report(exit_code, "mosaic: {system.unquoted_line(message)}")
-}
+fn diagnostic(message: Str) -> LogLine { "mosaic: {system.unquoted_line(message)}" }
+
+fn report(exit_code: u8, message: Str) -> u8 { io.report(exit_code, diagnostic(message)) }
 
 fn main() -> u8 {
   command = cli.read<Command>("mosaic") catch e { return cli.report(e) }

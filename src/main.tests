@@ -1,7 +1,7 @@
 // These tests run the real main on a simulated machine.
 import server/scenarios { CommandResult, run_command, write_file }
 import ./handouts { visible }
-import ./samples
+import ./samples { output_of }
 
 const small_stand = """
   stand "Setor Norte"
@@ -19,19 +19,18 @@ const small_scenes = """
     hold 2.5s
   """
 
+const small_warnings = """
+  mosaic: show:7: warning: in Listras, stripe 2 loses 2 of 4 spots (1 in an aisle, 1 on an unusable seat), from row B column 3
+  mosaic: show:10: warning: in Faixas, stripe 2 loses 2 of 4 spots (1 in an aisle, 1 on an unusable seat), from row B column 3
+
+  """
+
 fn with_tool(scene: fn()) {
   scenarios.run(main, autostart: false, () => {
     write_file("stand", small_stand)
     write_file("show", samples.heading + small_scenes)
     scene()
   })
-}
-
-// What a command prints, which has to succeed with nothing on standard error.
-fn output_of(arguments: Str) -> Text {
-  result = run_command(arguments)
-  expect result == CommandResult { stdout: result.stdout }
-  result.stdout
 }
 
 test "check" with scenarios {
@@ -61,14 +60,18 @@ test "check" with scenarios {
 
 test "plan prints everything" with scenarios {
   with_tool(() => {
-    parts = ["check", "packing", "cards"].map(command => output_of("{command} stand show"))
+    parts = [
+      output_of("check stand show"),
+      output_of("packing stand show", small_warnings),
+      output_of("cards stand show", small_warnings),
+    ]
     expect output_of("plan stand show") == parts.join("\n")
   })
 }
 
 test "cards" with scenarios {
   with_tool(() => {
-    expect output_of("cards stand show") == """
+    expect output_of("cards stand show", small_warnings) == """
       CARD 1 (3 seats)
       row B: 1-2
       row A: 1
@@ -95,7 +98,7 @@ test "cards" with scenarios {
 
 test "the printable page has a slip for each usable seat" with scenarios {
   with_tool(() => {
-    page = output_of("cards stand show --html")
+    page = output_of("cards stand show --html", small_warnings)
     expect page.count("<article>") == 6
     expect visible(page).ends_with(
       "row A · seat 3 · CARD 2 sheet 1: branco / amarelo cue 1 0:00 raise branco sheet 1 "
@@ -107,7 +110,7 @@ test "the printable page has a slip for each usable seat" with scenarios {
 
 test "cards in Portuguese" with scenarios {
   with_tool(() => {
-    expect output_of("cards stand show --lang pt").starts_with("""
+    expect output_of("cards stand show --lang pt", small_warnings).starts_with("""
       CARTÃO 1 (3 assentos)
       fileira B: 1-2
       fileira A: 1
@@ -116,7 +119,7 @@ test "cards in Portuguese" with scenarios {
         sinal 2  0:05    vire para  branco  folha 1
         sinal 3  0:07.5  abaixe
       """)
-    expect visible(output_of("cards stand show --lang pt --html"))
+    expect visible(output_of("cards stand show --lang pt --html", small_warnings))
       .contains("fileira B · assento 4 · CARTÃO 3 Nada para levantar. Cante!")
   })
 }
@@ -146,7 +149,7 @@ test "no number on a card or a slip in Portuguese has a comma in it" with scenar
 
 test "packing" with scenarios {
   with_tool(() => {
-    expect output_of("packing stand show") == """
+    expect output_of("packing stand show", small_warnings) == """
       PRINT 5 sheets for 6 seats
         3 x  verde/branco
         2 x  branco/amarelo
@@ -252,6 +255,21 @@ test "whoever prints cards or packing lists is told of a lost letter" with scena
   })
 }
 
+test "a warning keeps all of check's words, and names its file as a refusal does" with scenarios {
+  with_tool(() => {
+    (file, shown) = each(("grande final", "grande final"), ("a\nb", `a\x0ab`))
+    scene = "Canção\t\\{"o".repeat(2000)}"
+    write_file("stand", split_stand)
+    write_file(file, samples.heading + "scene \"{scene}\"\nbox 1 1 verde\nhold 2s")
+    message = "in {scene}, the box loses 1 of 1 spot (1 in an aisle), from row 4 column 2"
+    expect output_of("check stand '{file}'").contains("  line 7: {message}\n")
+    expect run_command("cards stand '{file}'").stderr == "mosaic: {shown}:7: warning: {message}\n"
+
+    write_file(file, "x")
+    expect run_command("cards stand '{file}'").stderr.starts_with("mosaic: {shown}:1: ")
+  })
+}
+
 test "a mistake names its file" with scenarios {
   with_tool(() => {
     expect run_command("cards show stand") == CommandResult {
@@ -286,5 +304,11 @@ test "the example compiles" with scenarios {
     output = output_of("check stand show")
     expect output.contains("3,978 usable seats, 212 different cards")
     expect output.contains("WARNINGS: 4\n")
+    warnings = run_command("packing stand show").stderr.lines()
+    expect warnings.size == 4
+    expect warnings.has(
+      `mosaic: show:37: warning: in Campeão, C (character 3 of "É CAMPEÃO!") loses 20 of 52 spots `
+        + "(20 in an aisle), from row 21 column 27"
+    )
   })
 }

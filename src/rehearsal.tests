@@ -1,12 +1,13 @@
 // A dress rehearsal. It writes out a generated stand and show, and has imaginary fans and packers
 // work from the printed text alone. What they do is compared with the plain model in the
 // model_*.tests files, which calls none of the program's code.
-import server/scenarios { CommandResult, run_command, write_file }
+import server/scenarios { run_command, write_file }
 import ./handouts { Handout, Tongue, from_cards, from_slips, number, seats_in, single_spaced }
 import ./main as program
 import ./model_picture { Paint, Place }
 import ./model_show { Act, Acts, Drawings, Model, Motion, Pause, Tenths, seconds }
 import ./model_stand { Layout, Stairs, Tier, Venue }
+import ./samples { output_of }
 
 // The sheets that lines such as "3 x verde/azul" ask for, sorted.
 fn pile(block: Str) -> List<Text> {
@@ -208,13 +209,6 @@ fn perform(model: Model) {
       expect page.count("fill='{paint.hex()}'/></svg> {paint.name}") == page.count(" {paint.name}")
     }
   }
-}
-
-// What a command prints, which has to succeed with just this on standard error.
-fn output_of(arguments: Str, stderr: Str = "") -> Text {
-  result = run_command(arguments)
-  expect result == CommandResult { stdout: result.stdout, stderr }
-  result.stdout
 }
 
 // The warnings that check has printed, as they should be on standard error.

@@ -1,4 +1,5 @@
 // Helpers that several modules' tests share.
+import server/scenarios { CommandResult, run_command }
 import ./script { Mistake }
 import ./show { Show }
 import ./show_file
@@ -41,6 +42,13 @@ pub fn picture_of(layers: Str, width: Int, height: Int) -> Text {
 pub fn mistake_in(scenes: Str) -> Mistake? {
   _ = show_of(scenes, 10, 10) catch e { return e }
   none
+}
+
+// What a command prints, which has to succeed with just this on standard error.
+pub fn output_of(arguments: Str, stderr: Str = "") -> Text {
+  result = run_command(arguments)
+  expect result == CommandResult { stdout: result.stdout, stderr }
+  result.stdout
 }
 
 // Ways to type a name of two words that all read the same in print.

@@ -27,6 +27,10 @@ sed 's/hold 2s/hold 1s/' show > rushed
 expect_exit 1 "$PROGRAM" cards stand rushed
 expect_text err 'rushed:6: too fast for 8 seats'
 
+sed 's/fill verde/box 5 1 verde/' show > overhang
+expect_exit 0 "$PROGRAM" cards stand overhang
+expect_text err 'mosaic: overhang:5: warning: in Verde, the box runs off the edge of the stand'
+
 expect_exit 2 "$PROGRAM" cards stand missing
 expect_text err 'no such file or folder'
 
@@ -34,6 +38,10 @@ expect_text err 'no such file or folder'
 if [ -w /dev/full ]; then
   expect_exit 3 sh -c '"$PROGRAM" cards stand show > /dev/full'
   expect_text err 'the output is incomplete'
+
+  # A warning that can't be written doesn't stop the cards.
+  expect_exit 0 sh -c '"$PROGRAM" cards stand overhang 2> /dev/full'
+  expect_text out 'CARD 1'
 fi
 
 expect_exit 0 "$PROGRAM" --help
