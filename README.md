@@ -119,8 +119,8 @@ put into words. So these are only tested:
 - Reading the two files: which seats there are, the limit and the cues' times.
 - The rest of the limits on size: that a gap after the last seat counts, that the refusal is quick
   and names the right line, and that nothing within them is refused.
-- What stripes, shapes, letters, wipes and waves look like, and which layer is on top. The font is
-  only checked for glyphs that are ragged or alike, and a few letters are compared pixel by pixel.
+- What stripes, shapes, letters, wipes and waves look like, and which layer is on top. Every
+  character and accent is compared with a specimen, pixel by pixel.
 - Warnings about stripes and shapes, what each warning says, and that none is needless.
 - Which seat and cues a refusal names.
 - Keeping the kinds of sheet few.

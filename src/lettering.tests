@@ -9,6 +9,95 @@ test "every glyph is a rectangle, and no two look alike" {
   expect Set.of(font.values()).size == font.size
 }
 
+// How some words look, with their plain letters starting at row `top`. It's a second copy of the
+// font on purpose, so that a slip in font.txt or in an accent can't go unnoticed.
+data Specimen { words: Text, top: Int = 1, look: Text }
+
+const specimens: List<Specimen> = [
+  Specimen {
+    words: "ABCDEFGHIJKLM",
+    look: """
+      .###..####...###..####..#####.#####..###..#...#.###...###.#...#.#.....#...#
+      #...#.#...#.#...#.#...#.#.....#.....#...#.#...#..#.....#..#..#..#.....##.##
+      #...#.#...#.#.....#...#.#.....#.....#.....#...#..#.....#..#.#...#.....#.#.#
+      #####.####..#.....#...#.####..####..#.###.#####..#.....#..##....#.....#.#.#
+      #...#.#...#.#.....#...#.#.....#.....#...#.#...#..#.....#..#.#...#.....#...#
+      #...#.#...#.#...#.#...#.#.....#.....#...#.#...#..#..#..#..#..#..#.....#...#
+      #...#.####...###..####..#####.#......###..#...#.###..##...#...#.#####.#...#
+      """,
+  },
+  Specimen {
+    words: "NOPQRSTUVWXYZ",
+    look: """
+      #...#..###..####...###..####...####.#####.#...#.#...#.#...#.#...#.#...#.#####
+      ##..#.#...#.#...#.#...#.#...#.#.......#...#...#.#...#.#...#.#...#.#...#.....#
+      ##..#.#...#.#...#.#...#.#...#.#.......#...#...#.#...#.#...#..#.#...#.#.....#.
+      #.#.#.#...#.####..#...#.####...###....#...#...#.#...#.#.#.#...#.....#.....#..
+      #..##.#...#.#.....#.#.#.#.#.......#...#...#...#..#.#..#.#.#..#.#....#....#...
+      #..##.#...#.#.....#..#..#..#......#...#...#...#..#.#..##.##.#...#...#...#....
+      #...#..###..#......##.#.#...#.####....#....###....#...#...#.#...#...#...#####
+      """,
+  },
+  Specimen {
+    words: "0123456789",
+    look: """
+      .###...#...###..####.....#..#####..###..#####..###...###.
+      #...#.##..#...#.....#...##..#.....#.........#.#...#.#...#
+      #..##..#......#.....#..#.#..####..#........#..#...#.#...#
+      #.#.#..#.....#...###..#..#......#.####....#....###...####
+      ##..#..#....#.......#.#####.....#.#...#..#....#...#.....#
+      #...#..#...#........#....#..#...#.#...#..#....#...#.....#
+      .###..###.#####.####.....#...###...###...#.....###...###.
+      """,
+  },
+  Specimen {
+    words: "!?.,:'-+/# ♥★",
+    look: """
+      #..###.........#...............#..#.#......##.##.....#...
+      #.#...#........#.......#.......#..#.#.....#######....#...
+      #.....#......#.........#......#..#####....#######.#######
+      #....#...........###.#####...#....#.#.....#######..#####.
+      #...#........#.........#....#....#####.....#####....###..
+      ...........#...........#...#......#.#.......###....##.##.
+      #...#...#.#................#......#.#........#.....#...#.
+      """,
+  },
+  Specimen {
+    words: "ÀÁÂÃÜÇ ÌÍÎĨÏ",
+    top: 4,
+    look: """
+      .#.......#....#....##.#................#.....#..#..##.....
+      ..#.....#....#.#..#.##...#.#............#...#..#.#..##.#.#
+      ..........................................................
+      .###...###...###...###..#...#..###.....###.###.###.###.###
+      #...#.#...#.#...#.#...#.#...#.#...#.....#...#...#...#...#.
+      #...#.#...#.#...#.#...#.#...#.#.........#...#...#...#...#.
+      #####.#####.#####.#####.#...#.#.........#...#...#...#...#.
+      #...#.#...#.#...#.#...#.#...#.#.........#...#...#...#...#.
+      #...#.#...#.#...#.#...#.#...#.#...#.....#...#...#...#...#.
+      #...#.#...#.#...#.#...#..###...###.....###.###.###.###.###
+      ................................#.........................
+      ...............................##.........................
+      """,
+  },
+]
+
+test "every character and accent looks as it should, pixel by pixel" {
+  specimen = each(specimens)
+  rows = specimen.look.lines()
+  drawn = picture_of("text \"{specimen.words}\" verde at 1 {specimen.top}", rows[0].size, rows.size)
+  expect drawn.replace("V", "#").replace(" ", "\n") == specimen.look
+}
+
+test "no character or accent is left out of the specimens" {
+  shown = unicode.nfd(specimens.map(specimen => specimen.words).join(""))
+  for character, _ in font { expect shown.contains(character) }
+  for accent in Accent.all { expect shown.contains(accent.mark) }
+}
+
+expect picture_of("text R8 branco", 11, 7)
+  == "BBBB...BBB. B...B.B...B B...B.B...B BBBB...BBB. B.B...B...B B..B..B...B B...B..BBB."
+
 test "the font covers Portuguese" {
   for letter in "ABCDEFGHIJKLMNOPQRSTUVWXYZÁÀÂÃÉÊÍÓÔÕÚÜÇ0123456789".chars {
     expect glyph_for(letter) is not none
