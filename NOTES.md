@@ -1,7 +1,9 @@
 # Notes
 
 ## Open questions
-None.
+- **Does anyone need output of several gigabytes?** The limits allow it: a preview in letters of
+  400,000 seats at 10,000 cues is 4 GB, and slips can be larger. Output is held in memory until it's
+  complete, so a small machine can run out. Printing it a piece at a time would mend that.
 
 ## Rules that must always hold
 1. If we all follow our cards, every usable seat shows the designed color at every cue.

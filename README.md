@@ -133,4 +133,6 @@ and the previews with a separate model. Each show is tried at the longest limit 
 and at a tenth of a second more. Nothing tests how a browser lays out the slips or the storyboard.
 
 A stadium of 80,000 seats with 221 cues takes a second or two at most for any command. Its slips
-come to 380 MB of HTML.
+come to 380 MB of HTML. At all three limits, with one wave, most commands take some 20 seconds, and
+`preview` a minute or so. What's printed is first held in memory, about twice over, so that preview
+in letters, which comes to 4 GB, needs 8.
