@@ -26,7 +26,8 @@
 
 ## Other rules
 - A number over 2,147,483,647 gets a limit's refusal if it takes the file past that limit. Otherwise
-  it's a mistake of its own, except as a wave's width or a time.
+  it's a mistake of its own, except as a wave's width, a time or the end of a huge `unusable` range.
+  So is a range with both ends over 2^56, which can't be measured.
 - A line is held to the limits before its rows or seats are checked for repeats.
 - Warnings on standard error come before the output, and are in English even with `--lang pt`.
 - Sheets are down before the first cue and wherever a scene draws nothing. A last cue lowers them all.
