@@ -1,9 +1,7 @@
 # Notes
 
 ## Open questions
-- **Does anyone need output of several gigabytes?** The limits allow it: a preview in letters of
-  400,000 seats at 10,000 cues is 4 GB, and slips can be larger. Output is held in memory until it's
-  complete, so a small machine can run out. Printing it a piece at a time would mend that.
+None.
 
 ## Rules that must always hold
 1. If we all follow our cards, every usable seat shows the designed color at every cue.
@@ -16,6 +14,10 @@
 8. A stand or show past a limit is refused at once, with its line, however large the number. None
    within the limits is refused for its size.
 9. Whoever prints cards or packing lists is given every warning that `check` gives.
+10. Fitting never makes a line lose more spots than as written, and no allowed layout loses fewer
+    than the one chosen.
+11. Fitted letters stay within their reach, level, in order and no closer than as written, and never
+    move onto or beside earlier text.
 
 ## Decided by the owner
 - A show that's too fast is refused. Raising, flipping, swapping and lowering all count as changes.
@@ -23,6 +25,7 @@
 - A line of the `fill` that falls in an aisle gets no warning.
 - `row 20-11` is one row of that name.
 - A card has no limit on its length.
+- Nobody needs output of several gigabytes, so output is held in memory until it's complete.
 
 ## Other rules
 - A number over 2,147,483,647 gets a limit's refusal if it takes the file past that limit. Otherwise
@@ -31,7 +34,7 @@
 - A line is held to the limits before its rows or seats are checked for repeats.
 - Warnings on standard error come before the output, and are in English even with `--lang pt`.
 - Sheets are down before the first cue and wherever a scene draws nothing. A last cue lowers them all.
-- The design is never squeezed around an aisle: what falls there is lost.
+- The design is never squeezed around an aisle: what falls there is lost. Only `fit` moves anything.
 - The picture is centered on the seats. If every row of seats starts with a `gap` or an `aisle`, the
   picture has as much room again on the right, whatever the rows end with.
 - A letter or art gets a warning if it loses any spot, and a stripe or a shape if it loses half or
@@ -46,6 +49,10 @@
 - The rows of a piece of art have to be indented alike, with no blank line between them.
 - `text` skips invisible characters, and any kind of space is a space.
 - Accents go above or below the 7 rows that `at` and `center` place.
+- A letter that `fit` moves keeps clear of all the spots of earlier text, even those that are off the
+  stand, in an aisle or painted over. The blanks inside and between letters aren't spots.
+- Fitted art keeps clear of earlier text too, but nothing has to keep clear of art.
+- The counts under `FITTED` are exact at any scale, however far the line runs off the stand.
 - A packet with an odd number of colors gets a sheet that's printed anyway, with one side unused.
 - A usable seat that never shows anything still gets a card, with no sheets.
 - Cards are numbered in the order in which their seats first appear, from the top left.
