@@ -14,6 +14,11 @@ pub fn Area.fits(self, grid: Extent) -> Bool {
   0 <= @corner.x <= grid.width - @extent.width and 0 <= @corner.y <= grid.height - @extent.height
 }
 
+// How far something is moved. Plus is right or down.
+pub data Shift { columns: Int, rows: Int }
+
+pub fn Shift.apply(self, spot: Spot) -> Spot { Spot { x: spot.x + @columns, y: spot.y + @rows } }
+
 // Where a script puts a top left corner, counted from 1. With none, the thing is centered.
 pub data Position { column: Count? = none, row: Count? = none }
 
@@ -96,6 +101,20 @@ pub fn Stamp.fits(self, grid: Extent) -> Bool {
   }
 
   true
+}
+
+// The square that each pixel covers, for those that aren't transparent.
+pub fn Stamp.blocks(self) -> List<Area> {
+  var blocks = List<Area>()
+  extent = Extent { width: @scale, height: @scale }
+  for y, row in @pixels {
+    for x, pixel in row {
+      corner = Spot { x: @corner.x + x * @scale, y: @corner.y + y * @scale }
+      if pixel is not none { blocks.push(Area { corner, extent }) }
+    }
+  }
+
+  blocks
 }
 
 pub fn read_scale(edit line: Line) -> Count {

@@ -1,5 +1,6 @@
 // Helpers that several modules' tests share.
 import server/scenarios { CommandResult, run_command }
+import ./figures { Stamp }
 import ./script { Mistake }
 import ./show { Show }
 import ./show_file
@@ -37,6 +38,13 @@ pub fn frames(scenes: Str, width: Int, height: Int) -> List<Text> {
 
 pub fn picture_of(layers: Str, width: Int, height: Int) -> Text {
   frames("scene S\n{layers}\nhold 2s", width, height)[0]
+}
+
+// The letters and the art that these lines draw.
+pub fn stamps_of(layers: Str) -> List<Stamp> {
+  show_of("scene S\n{layers}\nhold 2s", 10, 10).scenes[0].picture.layers.filter_map(layer => {
+    if layer.shape is :stamp(stamp) { some(stamp) } else { none }
+  })
 }
 
 pub fn mistake_in(scenes: Str) -> Mistake? {
