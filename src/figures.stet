@@ -19,6 +19,13 @@ pub data Shift { columns: Int, rows: Int }
 
 pub fn Shift.apply(self, spot: Spot) -> Spot { Spot { x: spot.x + @columns, y: spot.y + @rows } }
 
+const max_reach = 40
+
+pub type Leeway = Int where 0 <= it <= max_reach
+
+// How far `fit` may move something, to either side and up or down.
+pub data Reach { columns: Leeway, rows: Leeway }
+
 // Where a script puts a top left corner, counted from 1. With none, the thing is centered.
 pub data Position { column: Count? = none, row: Count? = none }
 
