@@ -26,6 +26,17 @@ pub type Leeway = Int where 0 <= it <= max_reach
 // How far `fit` may move something, to either side and up or down.
 pub data Reach { columns: Leeway, rows: Leeway }
 
+// Reads `fit 4 2`, if it's there.
+pub fn read_reach(edit line: Line) -> Reach? {
+  if not line.accept("fit") { return none }
+  columns = read_leeway(edit line)
+  Reach { columns, rows: read_leeway(edit line) }
+}
+
+fn read_leeway(edit line: Line) -> Leeway {
+  line.value("a reach from 0 to {max_reach}", word => Leeway.of(try word.parse_digits(10)))
+}
+
 // Where a script puts a top left corner, counted from 1. With none, the thing is centered.
 pub data Position { column: Count? = none, row: Count? = none }
 
@@ -75,9 +86,18 @@ pub fn read_figure(edit line: Line, outline: Outline, colors: Palette, grid: Ext
   Figure { outline, area: Area { corner, extent }, paint }
 }
 
+// The letters of a line have the same `word` if there's no space between them.
+pub type Origin = art | text(letter: Char, word: Int)
+
 // Each pixel covers `scale` seats of `scale` rows, and one that's none is transparent. `name` is
 // what a warning calls the stamp.
-pub data Stamp { name: Text, corner: Spot, scale: Count, pixels: List<List<Color?>> }
+pub data Stamp {
+  name: Text,
+  origin: Origin,
+  corner: Spot,
+  scale: Count,
+  pixels: List<List<Color?>>,
+}
 
 pub spec fn Stamp.draws(self, spot: Spot) -> Bool {
   @pixels.get((spot.y - @corner.y).floor_div(@scale)) is some(row)
@@ -128,15 +148,17 @@ pub fn read_scale(edit line: Line) -> Count {
   if line.accept("scale") { line.count("a scale") } else { 1 }
 }
 
-// Reads the rest of a line such as `art scale 2 at 5 3`, and the following lines up to `end`.
+// Reads the rest of a line such as `art scale 2 at 5 3 fit 4 2`, and the following lines up to
+// `end`.
 pub fn read_art(
   edit line: Line,
   edit following: Deque<Line>,
   colors: Palette,
   grid: Extent,
-) -> Stamp {
+) -> (Stamp, Reach?) {
   scale = read_scale(edit line)
   position = read_position(edit line)
+  reach = read_reach(edit line)
   var pixels = List<List<Color?>>(), indent: Text? = none
   loop {
     var next = following.pop_front() else fail line.mistake("this art has no `end`")
@@ -154,7 +176,8 @@ pub fn read_art(
 
   width = pixels.map(row => row.size).max() else fail line.mistake("this art is empty")
   extent = Extent { width: width * scale, height: pixels.size * scale }
-  Stamp { name: "the art", corner: position.corner_for(extent, grid), scale, pixels }
+  corner = position.corner_for(extent, grid)
+  (Stamp { name: "the art", origin: :art, corner, scale, pixels }, reach)
 }
 
 // Blanks aren't pixels, so art that's shaped by them wouldn't come out as it looks in the file.

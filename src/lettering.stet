@@ -74,7 +74,7 @@ fn as_seen(typed: Str) -> Text? {
 }
 
 // Reads the rest of a line such as `text "VAMOS" branco scale 2 at 5 3`. Each letter is a stamp of
-// its own, so that a warning can name it.
+// its own, so that a warning can name it and `fit` can move it. A space has none.
 pub fn read_text(edit line: Line, colors: Palette, grid: Extent) -> List<Stamp> {
   words = unicode.upper(line.value("the words", as_seen))
   color = colors.read_color(edit line)
@@ -89,14 +89,19 @@ pub fn read_text(edit line: Line, colors: Palette, grid: Extent) -> List<Stamp> 
   width = glyphs.sum(glyph => glyph.width() + letter_spacing) - letter_spacing
   extent = Extent { width: width * scale, height: letter_height * scale }
   start = figures.read_position(edit line).corner_for(extent, grid)
-  var stamps = List<Stamp>(), x = start.x
+  var stamps = List<Stamp>(), x = start.x, word = 0
   for index, glyph in glyphs {
-    stamps.push(Stamp {
-      name: "{glyph.letter} (character {index + 1} of \"{words}\")",
-      corner: Spot { x, y: start.y - glyph.rise * scale },
-      scale,
-      pixels: glyph.rows.map(row => ink_row(row, color)),
-    })
+    if glyph.letter == ' ' {
+      word += 1
+    } else {
+      stamps.push(Stamp {
+        name: "{glyph.letter} (character {index + 1} of \"{words}\")",
+        origin: :text(glyph.letter, word),
+        corner: Spot { x, y: start.y - glyph.rise * scale },
+        scale,
+        pixels: glyph.rows.map(row => ink_row(row, color)),
+      })
+    }
 
     x += (glyph.width() + letter_spacing) * scale
   }

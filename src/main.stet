@@ -3,6 +3,7 @@ import cli
 import io
 import system
 import ./cue_cards
+import ./fitting
 import ./gaps
 import ./overview
 import ./packing
@@ -64,7 +65,8 @@ fn explain(rush: TooFast, design: Show, seating: Stand) -> Mistake {
 fn load(stand_path: cli.File, show_path: cli.File) -> Job {
   (stand_text, show_text) = (read_file(stand_path), read_file(show_path))
   seating = stand.parse(stand_text) catch e { fail invalid(stand_path, e) }
-  design = show_file.parse(show_text, seating.extent) catch e { fail invalid(show_path, e) }
+  var design = show_file.parse(show_text, seating.extent) catch e { fail invalid(show_path, e) }
+  fitting.fit_show(edit design, seating)
   compiled = plan.compile(design, seating.usable_seats()) catch rush {
     fail invalid(show_path, explain(rush, design, seating))
   }

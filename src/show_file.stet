@@ -1,6 +1,6 @@
 // Reads a show file. README.md describes its statements.
 import ./cards { Seconds }
-import ./figures { Outline }
+import ./figures { Outline, Reach, Stamp }
 import ./lettering
 import ./palette { Palette }
 import ./picture { Layer, Picture, Shape }
@@ -21,10 +21,11 @@ type Draft {
   scene_line: Int = 0,
   cues: List<Cue> = [],
   clock: Seconds = 0,
+  reaches: Map<Int, Reach> = Map(),
 }
   claim @cues.size < max_cues  // There's room for the last cue, which lowers the sheets.
 
-// Reads a show for a stand of this extent.
+// Reads a show for a stand of this extent. Its lettering is as written, and not yet fitted.
 pub fn parse(text: Str, extent: Extent) -> Show {
   claim if succeeds { result.cues.size <= 10_000 }
 
@@ -56,11 +57,13 @@ fn Draft.read_statement(edit self, edit line: Line, edit following: Deque<Line>)
     "oval" => @draw_figure(edit line, :oval)
     "diamond" => @draw_figure(edit line, :diamond)
     "art" => {
-      stamp = figures.read_art(edit line, edit following, @palette, @extent)
-      @draw(line.number, :stamp(stamp))
+      (stamp, reach) = figures.read_art(edit line, edit following, @palette, @extent)
+      @draw_stamps(line.number, [stamp], reach)
     }
-    "text" => for stamp in lettering.read_text(edit line, @palette, @extent) {
-      @draw(line.number, :stamp(stamp))
+    "text" => {
+      stamps = lettering.read_text(edit line, @palette, @extent)
+      reach = figures.read_reach(edit line)
+      @draw_stamps(line.number, stamps, reach)
     }
     "hold" => @hold(edit line)
     "wipe" => @wipe(edit line)
@@ -107,6 +110,11 @@ fn Draft.draw(edit self, line: Int, take shape: Shape) {
 
 fn Draft.draw_figure(edit self, edit line: Line, outline: Outline) {
   @draw(line.number, :figure(figures.read_figure(edit line, outline, @palette, @extent)))
+}
+
+fn Draft.draw_stamps(edit self, line: Int, take stamps: List<Stamp>, reach: Reach?) {
+  for stamp in take stamps { @draw(line, :stamp(stamp)) }
+  if reach is some(given) { @reaches[line] = given }
 }
 
 fn Draft.hold(edit self, edit line: Line) {
@@ -178,5 +186,13 @@ fn Draft.finish(self) -> Show {
   limit = @limit else fail script.missing("limit 3s")
   last = @cues.last() else fail script.missing("scene Listras")
   cues = @cues + [Cue { ..last, time: @clock, effect: :end }]
-  Show { title, limit, palette: @palette, extent: @extent, scenes: @scenes, cues }
+  Show {
+    title,
+    limit,
+    palette: @palette,
+    extent: @extent,
+    scenes: @scenes,
+    cues,
+    reaches: @reaches,
+  }
 }
