@@ -1,26 +1,31 @@
 // Moves the letters of each line that ends with `fit` to where they lose the fewest spots.
 import ./clearance { Clearance }
 import ./crowd { Crowd }
-import ./figures { Area, Reach, Shift, Stamp }
+import ./figures { Area, Origin, Reach, Shift, Stamp }
 import ./picture { Layer }
 import ./show { Show }
 import ./spacing { Letter, Score }
 import ./stand { Stand }
 
 // How far a line moves down, and each of its letters to the right.
-data Layout { rows: Int, columns: List<Int> }
+pub data Layout { rows: Int, columns: List<Int> }
 
 fn Layout.shift(self, letter: Size) -> Shift { Shift { columns: @columns[letter], rows: @rows } }
 
-pub fn fit_show(edit design: Show, seating: Stand) {
-  if design.reaches.is_empty() { return }
+// What fitting did to a line of the show file.
+pub data Fit { line: Int, letters: List<Origin>, layout: Layout, lost: i128, lost_as_written: i128 }
+
+// Returns what was done to each line that ends with `fit`, in the file's order.
+pub fn fit_show(edit design: Show, seating: Stand) -> List<Fit> {
+  var fits = List<Fit>()
+  if design.reaches.is_empty() { return fits }
   fans = Crowd(seating)
   for edit scene in design.scenes {
     var placed = List<Layer>()
     for written in scene.picture.layers.chunks_by(layer => layer.line) {
       line = written[0].line
       if design.reaches.get(line) is some(reach) {
-        place_line(edit placed, line, stamps_in(written), reach, fans)
+        fits.push(place_line(edit placed, line, stamps_in(written), reach, fans))
       } else {
         placed.extend(written)
       }
@@ -28,6 +33,8 @@ pub fn fit_show(edit design: Show, seating: Stand) {
 
     scene.picture.layers = placed
   }
+
+  fits
 }
 
 fn stamps_in(layers: [Layer]) -> List<Stamp> {
@@ -35,12 +42,36 @@ fn stamps_in(layers: [Layer]) -> List<Stamp> {
 }
 
 // Fits a line, and draws it over the layers that come before it in its scene.
-fn place_line(edit placed: List<Layer>, line: Int, letters: [Stamp], reach: Reach, fans: Crowd) {
+fn place_line(
+  edit placed: List<Layer>,
+  line: Int,
+  letters: [Stamp],
+  reach: Reach,
+  fans: Crowd,
+) -> Fit {
   layout = best_layout(letters, reach, text_blocks(placed), fans)
   for i, letter in letters {
     moved = Stamp { ..letter, corner: layout.shift(i).apply(letter.corner) }
     placed.push(Layer { line, shape: :stamp(moved) })
   }
+
+  Fit {
+    line,
+    letters: letters.map(letter => letter.origin),
+    lost: count_lost(letters, layout, fans),
+    lost_as_written: count_lost(
+      letters,
+      Layout { rows: 0, columns: List.filled(letters.size, 0) },
+      fans,
+    ),
+    layout,
+  }
+}
+
+fn count_lost(letters: [Stamp], layout: Layout, fans: Crowd) -> i128 {
+  var lost: i128 = 0
+  for i, letter in letters { lost += fans.lost(letter.blocks(), layout.shift(i)) }
+  lost
 }
 
 fn text_blocks(layers: [Layer]) -> List<Area> {

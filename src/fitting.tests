@@ -125,3 +125,100 @@ test "no other statement takes fit" {
   expect mistake_in("scene S\n{statement} fit 1 1\nhold 2s")
     == Mistake { line: 7, message: `expected the end of the line, but found "fit"` }
 }
+
+// All that check prints, for a show of one scene with two different cards.
+fn expect_check(layout: Str, layers: Str, seats: Int, sections: Str) {
+  with_files(layout, layers, () => {
+    expect output_of("check stand show")
+      == "SHOW Teste, at Norte\n"
+        + "{seats} usable seats, 2 different cards, at least 2s between changes\n\n"
+        + "{sections}\n\nCUES to call\n  1  0:00  Um\n  2  0:02  sheets down\n"
+  })
+}
+
+test "check tells what moved" with scenarios {
+  expect_check(split_stand, "text HI branco fit 2 0", 70, """
+    WARNINGS: 0
+
+    FITTED: 1
+      line 6: rows 0, columns H -1 I 0, spots lost 0 (was 7)
+    """)
+}
+
+test "columns are added at a space for nothing" with scenarios {
+  layout = "rows 7-1 seats 3 aisle 1 seats 7 aisle 2 seats 3"
+  expect_check(layout, `text "II I" branco at 1 1 fit 3 0`, 91, """
+    WARNINGS: 0
+
+    FITTED: 1
+      line 6: rows 0, columns I 0 I 0 I +2, spots lost 0 (was 9)
+    """)
+}
+
+test "a line that still loses spots is accepted, with a warning about where it stands"
+    with scenarios {
+  expect_check("rows 10-1 seats 6 aisle 1 seats 2", "text É branco at 4 2 fit 1 2", 80, """
+    WARNINGS: 1
+      line 6: in Um, É (character 1 of "É") loses 2 of 20 spots (2 in an aisle), from row 7 column 7
+
+    FITTED: 1
+      line 6: rows +2, columns É -1, spots lost 2 (was 5)
+    """)
+}
+
+// `lines` are those under the heading FITTED.
+fn expect_fits(layout: Str, layers: Str, lines: [Str]) {
+  with_files(layout, layers, () => {
+    expect output_of("check stand show").split_text("\n\n").get(2)
+      == "FITTED: {lines.size}\n  {lines.join("\n  ")}"
+  })
+}
+
+const example_stand: Str = embed "../examples/norte.stand"
+
+test "the words of GALO DOIDO move outward on the example's stand" with scenarios {
+  layout = example_stand.replace(`stand "Setor Norte"`, "")
+  expect_fits(layout, `text "galo doido" branco scale 2 fit 4 2`, [
+    "line 6: rows 0, columns G -2 A -2 L -2 O -2 D +2 O +2 I +2 D +2 O +2, spots lost 0 (was 56)",
+  ])
+}
+
+test "every fit has a line, even if nothing moved or nothing is drawn" with scenarios {
+  layers = "text ! verde fit 0 0\nfill branco\nart fit 9 9\n.\nend\nhold 2s\n"
+    + "scene Dois\ntext \" ! \" verde fit 1 1"
+  expect_fits(split_stand, layers, [
+    "line 6: rows 0, columns ! 0, spots lost 6 (was 6)",
+    "line 8: rows 0, columns art 0, spots lost 0 (was 0)",
+    "line 13: rows 0, columns ! -1, spots lost 0 (was 6)",
+  ])
+}
+
+test "a letter keeps clear of where earlier text finally stands" with scenarios {
+  expect_fits(split_stand, "text ! verde at 6 1 fit 1 0\ntext ! verde at 6 1 fit 3 0", [
+    "line 6: rows 0, columns ! -1, spots lost 0 (was 6)",
+    "line 7: rows 0, columns ! +2, spots lost 0 (was 6)",
+  ])
+}
+
+test "art, shapes, later text and other scenes' text are in nobody's way" with scenarios {
+  (before, after) = each(
+    ("art at 5 1\nV\nend", ""),
+    ("\n\nbox 1 7 verde at 5 1", ""),
+    ("\n\n", "text ! verde at 5 1"),
+    ("text ! verde at 5 1\nhold 2s\nscene Dois", ""),
+  )
+  expect_fits(split_stand, "{before}\ntext ! branco at 6 1 fit 3 0\n{after}", [
+    "line 9: rows 0, columns ! -1, spots lost 0 (was 6)",
+  ])
+}
+
+test "earlier text is in the way even where it's off the stand, or painted over" with scenarios {
+  layers = "text ! verde at 13 1\nfill verde\nart at 15 1 fit 9 0\nB\nend"
+  expect_fits(split_stand, layers, ["line 8: rows 0, columns art -4, spots lost 0 (was 1)"])
+}
+
+test "the largest scale is fitted, and counted exactly" with scenarios {
+  expect_fits(split_stand, "text HH verde scale 2147483647 at 3 2 fit 40 40", [
+    "line 6: rows -1, columns H -2 H -2, spots lost 156,797,324,480,502,300,636 (was 156,797,324,480,502,300,658)",
+  ])
+}

@@ -3,7 +3,7 @@ import cli
 import io
 import system
 import ./cue_cards
-import ./fitting
+import ./fitting { Fit }
 import ./gaps
 import ./overview
 import ./packing
@@ -40,8 +40,8 @@ Command is cli.Cli
 
 type Failure = invalid(Text) | unreadable(Text) | output_lost(Text)
 
-// Both files, and what they compile to.
-type Job { seating: Stand, design: Show, compiled: Plan }
+// Both files, what fitting did to the design, and what they compile to.
+type Job { seating: Stand, design: Show, fits: List<Fit>, compiled: Plan }
   claim plan.serves(@compiled, @seating)
 
 fn read_file(file: cli.File) -> Text {
@@ -66,12 +66,12 @@ fn load(stand_path: cli.File, show_path: cli.File) -> Job {
   (stand_text, show_text) = (read_file(stand_path), read_file(show_path))
   seating = stand.parse(stand_text) catch e { fail invalid(stand_path, e) }
   var design = show_file.parse(show_text, seating.extent) catch e { fail invalid(show_path, e) }
-  fitting.fit_show(edit design, seating)
+  fits = fitting.fit_show(edit design, seating)
   compiled = plan.compile(design, seating.usable_seats()) catch rush {
     fail invalid(show_path, explain(rush, design, seating))
   }
 
-  Job { seating, design, compiled }
+  Job { seating, design, fits, compiled }
 }
 
 // The cards and the packing lists have no place for warnings, so those go to standard error.
@@ -84,7 +84,7 @@ fn load_and_warn(stand_path: cli.File, show_path: cli.File) -> Job {
   job
 }
 
-fn Job.overview(self) -> Text { overview.as_text(@compiled, @design, @seating) }
+fn Job.overview(self) -> Text { overview.as_text(@compiled, @design, @seating, @fits) }
 
 fn Job.cards(self, options: CardOptions) -> Text {
   if options.html {

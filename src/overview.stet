@@ -1,13 +1,18 @@
-// The organizers' page: what the show comes to, what's lost in gaps, and the cues to call.
+// The organizers' page: what the show comes to, what's lost in gaps, what was moved out of them,
+// and the cues to call.
 import unicode
+import ./fitting { Fit }
 import ./gaps
 import ./plan { Plan }
 import ./show { Show }
 import ./stand { Stand }
 import ./wording
 
-pub fn as_text(compiled: Plan, design: Show, seating: Stand) -> Text {
-  [summary(compiled, design, seating), warning_list(design, seating), cue_list(design)].join("\n")
+pub fn as_text(compiled: Plan, design: Show, seating: Stand, fits: [Fit]) -> Text {
+  var sections: List<Text> = [summary(compiled, design, seating), warning_list(design, seating)]
+  if not fits.is_empty() { sections.push(fit_list(fits)) }
+  sections.push(cue_list(design))
+  sections.join("\n")
 }
 
 fn summary(compiled: Plan, design: Show, seating: Stand) -> Text {
@@ -22,6 +27,30 @@ fn warning_list(design: Show, seating: Stand) -> Text {
   var text = "WARNINGS: {warnings.size}\n"
   for warning in warnings { text.add("  line {warning.line}: {warning.message}\n") }
   text
+}
+
+fn fit_list(fits: [Fit]) -> Text {
+  var text = "FITTED: {fits.size}\n"
+  for fit in fits {
+    text.add("  line {fit.line}: rows {signed(fit.layout.rows)}, columns")
+    for i, origin in fit.letters {
+      name: Text = match origin {
+        :art => "art"
+        :text(letter, _) => "{letter}"
+      }
+
+      text.add(" {name} {signed(fit.layout.columns[i])}")
+    }
+
+    (lost, was) = (fit.lost.text().with_commas(), fit.lost_as_written.text().with_commas())
+    text.add(", spots lost {lost} (was {was})\n")
+  }
+
+  text
+}
+
+fn signed(distance: Int) -> Text {
+  if distance > 0 { "+{distance}" } else { "{distance}" }
 }
 
 fn cue_list(design: Show) -> Text {
