@@ -32,7 +32,7 @@ test "the spots that are lost are those that no fan shows" (
   rows: Offset,
 ) {
   venue = Venue(layout, stairs)
-  drawing = Drawing.art(art, scale, Place { column: 2, row: 1 })
+  drawing = Drawing.art(art, scale, Place { column: 2, row: 1 }, none)
   spots = drawing.marks(venue)[0].spots
   shown = venue.fans.count(fan => spots.has((fan.x - columns, fan.y - rows)))
   colors = "color 0 a #000000\ncolor 1 b #000001\ncolor 2 c #000002\n"

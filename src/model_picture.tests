@@ -32,12 +32,15 @@ pub type Art = List<List<Paint>> where 1 <= it.size <= 3 and it.all(row => 1 <= 
 // A column and a row, counted from 1. Either is none for the center.
 pub data Place { column: Number? = none, row: Number? = none }
 
+pub type Leeway = Int where 0 <= it <= 3
+pub data Reach { columns: Leeway, rows: Leeway }
+
 pub type Drawing =
   | fill(Paint)
   | stripes(Slant, Small, Paints)
   | figure(Outline, (Number, Number), Paint, Place)
-  | art(Art, Small, Place)
-  | text(Word, Paint, Small, Place)
+  | art(Art, Small, Place, Reach?)
+  | text(Word, Paint, Small, Place, Reach?)
 
 fn Place.words(self) -> Text {
   if self == Place {} { return "" }
@@ -55,6 +58,10 @@ fn scale_words(scale: Int) -> Text {
   if scale == 1 { "" } else { " scale {scale}" }
 }
 
+fn fit_words(reach: Reach?) -> Text {
+  if reach is some(given) { " fit {given.columns} {given.rows}" } else { "" }
+}
+
 // Lettering has to be in a color.
 fn ink(paint: Paint) -> Paint {
   if paint is :down { :ouro } else { paint }
@@ -67,13 +74,13 @@ pub fn Drawing.source(self) -> Text {
       "stripes {slant.name} {width} {paints.map(paint => paint.name).join(" ")}\n"
     :figure(outline, (width, height), paint, place) =>
       "{outline.name} {width} {height} {paint.name}{place.words()}\n"
-    :art(rows, scale, place) => {
+    :art(rows, scale, place, reach) => {
       lines = rows.map(row => row.map(paint => paint.letter()).join(""))
-      "art{scale_words(scale)}{place.words()}\n{lines.join("\n")}\nend\n"
+      "art{scale_words(scale)}{place.words()}{fit_words(reach)}\n{lines.join("\n")}\nend\n"
     }
-    :text(word, paint, scale, place) => {
+    :text(word, paint, scale, place, reach) => {
       typed = word.map(letter => letter.typed).join("")
-      "text \"{typed}\" {ink(paint).name}{scale_words(scale)}{place.words()}\n"
+      "text \"{typed}\" {ink(paint).name}{scale_words(scale)}{place.words()}{fit_words(reach)}\n"
     }
   }
 }
@@ -81,14 +88,17 @@ pub fn Drawing.source(self) -> Text {
 pub type Kind = fill | stripe | shape | pixels
 
 // One thing that's drawn: a fill, a stripe, a shape, a piece of art or a letter. Its spots may be
-// outside the stand. A shape also has two corners of the rectangle that it's drawn in.
+// outside the stand. A shape also has two corners of the rectangle that it's drawn in. `label`
+// is what the list of fitted lines calls a letter or art.
 pub data Mark {
   kind: Kind,
   name: Text,
+  label: Text = "",
   spots: Map<(Int, Int), Paint> = Map(),
   corners: List<(Int, Int)> = [],
 }
 
+// The marks as written, before any fitting.
 pub fn Drawing.marks(self, venue: Venue) -> List<Mark> {
   match self {
     :fill(paint) => {
@@ -99,11 +109,12 @@ pub fn Drawing.marks(self, venue: Venue) -> List<Mark> {
     :figure(outline, (width, height), paint, place) => [
       figure_mark(outline, width, height, paint, place.corner(width, height, venue)),
     ]
-    :art(rows, scale, place) => {
+    :art(rows, scale, place, _) => {
       width = rows.map(row => row.size).max() else 0
-      [pixel_mark("the art", rows, scale, place.corner(width * scale, rows.size * scale, venue))]
+      corner = place.corner(width * scale, rows.size * scale, venue)
+      [Mark { ..pixel_mark("the art", rows, scale, corner), label: "art" }]
     }
-    :text(word, paint, scale, place) => {
+    :text(word, paint, scale, place, _) => {
       width = word.sum(letter => letter.width()) + word.size - 1
       letter_marks(word, ink(paint), scale, place.corner(width * scale, 7 * scale, venue))
     }
@@ -179,7 +190,8 @@ fn letter_marks(word: [Letter], paint: Paint, scale: Int, corner: (Int, Int)) ->
   for index, letter in word {
     name = "{letter.capital} (character {index + 1} of \"{capitals}\")"
     rows = letter.rows.words().map(row => row.bytes.map(c => if c == '#' { paint } else { :down }))
-    marks.push(pixel_mark(name, rows, scale, (left, corner.1 - letter.rise * scale)))
+    mark = pixel_mark(name, rows, scale, (left, corner.1 - letter.rise * scale))
+    marks.push(Mark { ..mark, label: letter.capital })
     left += (letter.width() + 1) * scale
   }
 

@@ -1,5 +1,6 @@
 // Writes out a generated show, and says what it should mean in a venue. It calls none of the
 // program's code. Times are in tenths of a second.
+import ./model_fitting { fit }
 import ./model_picture { Drawing, Mark, Paint, picture }
 import ./model_stand { Fan, Small, Venue }
 import ./model_warnings { problems }
@@ -40,6 +41,7 @@ pub data Model {
   now: Int = 0,
   scene: Text = "",
   warnings: List<Text> = [],
+  fits: List<Text> = [],
 }
 
 pub fn Model.new(venue: Venue, acts: Acts) -> Model {
@@ -68,10 +70,19 @@ fn Model.add_cue(edit self, label: Str, length: Int, paints: [Paint]) {
 
 fn Model.add_picture(edit self, drawings: [Drawing]) -> List<Paint> {
   @script += "scene {@scene}\n"
-  var marks = List<Mark>(), lines = List<Int>()
+  var marks = List<Mark>(), lines = List<Int>(), lettering = List<Mark>()
   for drawing in drawings {
-    marks += drawing.marks(@venue)
-    lines.grow_to(marks.size, @script.count("\n") + 1)
+    line = @script.count("\n") + 1
+    var drawn = drawing.marks(@venue)
+    if drawing is :art(_, _, _, some(reach)) | :text(_, _, _, _, some(reach)) {
+      fitted = fit(drawn, reach, lettering, @venue)
+      @fits.push("line {line}: {fitted.report}")
+      drawn = fitted.marks
+    }
+
+    if drawing is :text(_, _, _, _, _) { lettering += drawn }
+    marks += drawn
+    lines.grow_to(marks.size, line)
     @script += drawing.source()
   }
 

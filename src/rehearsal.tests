@@ -4,9 +4,9 @@
 import server/scenarios { run_command, write_file }
 import ./handouts { Handout, Tongue, from_cards, from_slips, number, seats_in, single_spaced }
 import ./main as program
-import ./model_picture { Paint, Place }
+import ./model_picture { Drawing, Paint, Place, Reach, Word }
 import ./model_show { Act, Acts, Drawings, Model, Motion, Pause, Tenths, seconds }
-import ./model_stand { Layout, Stairs, Tier, Venue }
+import ./model_stand { Layout, Number, Stairs, Tier, Venue }
 import ./samples { output_of }
 
 // The sheets that lines such as "3 x verde/azul" ask for, sorted.
@@ -104,15 +104,15 @@ test "a rehearsal with every move" with scenarios {
     still([
       :stripes(:horizontal, 2, [:branco, :azul]),
       :figure(:oval, (11, 6), :preto, Place {}),
-      :art([[:ouro], [:down, :verde, :ouro]], 3, Place { row: 4 }),
+      :art([[:ouro], [:down, :verde, :ouro]], 3, Place { row: 4 }, none),
     ]),
     still([
       :stripes(:vertical, 3, [:verde, :down]),
       :figure(:diamond, (6, 9), :azul, Place { column: 9 }),
-      :text([:i_acute, :t], :branco, 2, Place { column: 1, row: 6 }),
+      :text([:i_acute, :t], :branco, 2, Place { column: 1, row: 6 }, none),
     ]),
     Act {
-      drawings: [:fill(:preto), :text([:c_cedilla, :space, :bang], :verde, 1, Place {})],
+      drawings: [:fill(:preto), :text([:c_cedilla, :space, :bang], :verde, 1, Place {}, none)],
       wipe: Motion { way: :left, stride: 2, interval: 3 },
       showings: [
         :hold(72),
@@ -128,6 +128,25 @@ test "a rehearsal with every move" with scenarios {
     for words in ["raise", "flip to", "swap to", "lower", "sheet 3:"] {
       expect cards.contains(words)
     }
+  })
+}
+
+data Caption { word: Word, column: Number, row: Number, reach: Reach }
+
+fn Caption.drawing(self, paint: Paint) -> Drawing {
+  :text(@word, paint, 1, Place { column: @column, row: @row }, @reach)
+}
+
+// Generated shows seldom have fitted lines that get in each other's way, so this one always does.
+test "a rehearsal with fitted lines close together" (
+  first: Caption,
+  second: Caption,
+  third: Drawing,
+  stairs: Stairs,
+) with scenarios {
+  act = still([first.drawing(:verde), second.drawing(:azul), third])
+  scenarios.run(program.main, autostart: false, () => {
+    rehearse(Model(Venue(every_kind_of_row, stairs), [act]), 600)
   })
 }
 
@@ -214,7 +233,7 @@ fn perform(model: Model) {
 // The warnings that check has printed, as they should be on standard error.
 fn as_warnings(checked: Str) -> Text {
   var warnings = ""
-  for line in checked.lines() {
+  for line in checked.split_text("\n\n").list()[1].lines() {
     warning = line.strip_prefix("  line ") else continue
     (place, some(message)) = warning.cut_text(": ") else panic("a warning has a message")
     warnings.add("mosaic: show:{place}: warning: {message}\n")
@@ -223,9 +242,12 @@ fn as_warnings(checked: Str) -> Text {
   warnings
 }
 
-// The organizers get just the warnings that are due, and the leader the cues that the fans expect.
+fn unindented(line: Str) -> Text { line.trim_prefix("  ") }
+
+// The organizers get just the warnings and the moves that are due, and the leader the cues that the
+// fans expect.
 fn check_overview(printed: Str, model: Model, cards: Int) {
-  blocks = printed.split_text("\n\n").map(block => block.lines().map(single_spaced))
+  blocks = printed.split_text("\n\n").map(block => block.lines().map(unindented))
   seats = model.venue.fans.size.with_noun("usable seat", "usable seats")
   expect blocks[0][1].starts_with("{seats}, {cards.with_noun("card", "different cards")}, ")
 
@@ -234,7 +256,14 @@ fn check_overview(printed: Str, model: Model, cards: Int) {
   expect warnings.sorted() == model.warnings.sorted()
   expect warnings.map(warning => number(warning.cut(':').0.trim_prefix("line "))).is_sorted()
 
-  expect blocks[2][1..] == List.filled_by(model.cues.size, i => {
+  var next = 2
+  if not model.fits.is_empty() {
+    expect blocks[next][0] == "FITTED: {model.fits.size}" and blocks[next][1..] == model.fits
+    next += 1
+  }
+
+  expect blocks[next][0] == "CUES to call"
+  expect blocks[next][1..].map(row => single_spaced(row)) == List.filled_by(model.cues.size, i => {
     "{i + 1} {model.cues[i].clock()} {model.cues[i].label}"
   })
 }
