@@ -10,6 +10,13 @@ pub fn Area.has(self, spot: Spot) -> Bool {
   0 <= spot.x - @corner.x < @extent.width and 0 <= spot.y - @corner.y < @extent.height
 }
 
+// A spot with no limit on how far off the stand it is.
+pub spec data Point { x: Int, y: Int }
+
+pub spec fn Area.covers(self, x: Int, y: Int) -> Bool {
+  0 <= x - @corner.x < @extent.width and 0 <= y - @corner.y < @extent.height
+}
+
 pub fn Area.fits(self, grid: Extent) -> Bool {
   0 <= @corner.x <= grid.width - @extent.width and 0 <= @corner.y <= grid.height - @extent.height
 }
@@ -99,9 +106,25 @@ pub data Stamp {
   pixels: List<List<Color?>>,
 }
 
-pub spec fn Stamp.draws(self, spot: Spot) -> Bool {
-  @pixels.get((spot.y - @corner.y).floor_div(@scale)) is some(row)
-    and row.get((spot.x - @corner.x).floor_div(@scale)) is some(some(_))
+pub spec fn Stamp.draws(self, spot: Spot) -> Bool { @draws_at(spot.x, spot.y) }
+
+pub spec fn Stamp.draws_at(self, x: Int, y: Int) -> Bool {
+  @pixels.get((y - @corner.y).floor_div(@scale)) is some(row)
+    and row.get((x - @corner.x).floor_div(@scale)) is some(some(_))
+}
+
+// How many of its pixels aren't transparent.
+pub spec fn Stamp.ink(self) -> Int { @pixels.sum(row => row.count(pixel => pixel is not none)) }
+
+// There's a square for each of those pixels, and each spot that it draws is in just one.
+pub spec fn Stamp.is_made_of(self, blocks: [Area]) -> Bool {
+  blocks.size == @ink()
+    and (every block in blocks {
+      block.extent.width == @scale and block.extent.height == @scale
+    })
+    and every p: Point {
+      blocks.count(block => block.covers(p.x, p.y)) == Int(@draws_at(p.x, p.y))
+    }
 }
 
 pub fn Stamp.color_at(self, spot: Spot) -> Color? {
@@ -132,11 +155,36 @@ pub fn Stamp.fits(self, grid: Extent) -> Bool {
 
 // The square that each pixel covers, for those that aren't transparent.
 pub fn Stamp.blocks(self) -> List<Area> {
+  claim @is_made_of(result)
+
   var blocks = List<Area>()
   extent = Extent { width: @scale, height: @scale }
   for y, row in @pixels {
+    invariant every block in blocks { block.extent == extent }
+    invariant blocks.size == @pixels[..y].sum(done => done.count(pixel => pixel is not none))
+    invariant every p: Point {
+      blocks.count(block => block.covers(p.x, p.y))
+        == Int(@draws_at(p.x, p.y) and (p.y - @corner.y).floor_div(@scale) < y)
+    }
+
     for x, pixel in row {
+      invariant every block in blocks { block.extent == extent }
+      invariant blocks.size
+        == @pixels[..y].sum(done => done.count(each => each is not none))
+          + row[..x].count(each => each is not none)
+      invariant every p: Point {
+        blocks.count(block => block.covers(p.x, p.y)) == Int(
+          @draws_at(p.x, p.y)
+            and ((p.y - @corner.y).floor_div(@scale), (p.x - @corner.x).floor_div(@scale)) < (y, x)
+        )
+      }
+
       corner = Spot { x: @corner.x + x * @scale, y: @corner.y + y * @scale }
+      prove every p: Point {
+        Area { corner, extent }.covers(p.x, p.y)
+          == ((p.y - @corner.y).floor_div(@scale) == y and (p.x - @corner.x).floor_div(@scale) == x)
+      }
+
       if pixel is not none { blocks.push(Area { corner, extent }) }
     }
   }
