@@ -33,6 +33,10 @@ pub type Leeway = Int where 0 <= it <= max_reach
 // How far `fit` may move something, to either side and up or down.
 pub data Reach { columns: Leeway, rows: Leeway }
 
+pub spec fn Reach.has(self, shift: Shift) -> Bool {
+  -@columns <= shift.columns <= @columns and -@rows <= shift.rows <= @rows
+}
+
 // Reads `fit 4 2`, if it's there.
 pub fn read_reach(edit line: Line) -> Reach? {
   if not line.accept("fit") { return none }
