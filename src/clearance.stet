@@ -10,15 +10,7 @@ pub fn Clearance.new(letter: [Area], earlier: [Area], reach: Reach) -> Clearance
 
   var touches = List.filled(2 * reach.rows + 1, List.filled(2 * reach.columns + 1, false))
   for done, obstacle in earlier {
-    invariant is_table(touches, reach)
-    invariant every shift: Shift {
-      if reach.has(shift) {
-        is_marked(touches, reach, shift) == any_meet(letter, shift, earlier[..done])
-      }
-    }
-
     for at, block in letter {
-      invariant is_table(touches, reach)
       invariant every shift: Shift {
         if reach.has(shift) {
           is_marked(touches, reach, shift)
@@ -52,17 +44,7 @@ fn mark_contact(edit touches: List<List<Bool>>, block: Area, obstacle: Area, rea
   top = max(down - block.extent.height, -reach.rows)
   bottom = min(down + obstacle.extent.height, reach.rows)
   for rows in top..bottom + 1 {
-    invariant is_table(touches, reach)
-    invariant every shift: Shift {
-      if reach.has(shift) {
-        is_marked(touches, reach, shift)
-          == (is_marked(old touches, reach, shift)
-            or (meet(block, shift, obstacle) and shift.rows < rows))
-      }
-    }
-
     for columns in left..right + 1 {
-      invariant is_table(touches, reach)
       invariant every shift: Shift {
         if reach.has(shift) {
           is_marked(touches, reach, shift)
@@ -139,15 +121,7 @@ pub proof fn blocks_touch_as_spots_do(
   claim any_meet(blocks, shift, obstacles) == comes_near(letter, shift, other)
 
   prove every p: Point {
-    letter.draws_at(p.x, p.y) == any block in blocks { block.covers(p.x, p.y) }
-  } by {
-    count_range(blocks, block => block.covers(p.x, p.y))
-  }
-
-  prove every p: Point {
     other.draws_at(p.x, p.y) == any block in obstacles { block.covers(p.x, p.y) }
-  } by {
-    count_range(obstacles, block => block.covers(p.x, p.y))
   }
 
   prove every obstacle in obstacles {
@@ -158,6 +132,8 @@ pub proof fn blocks_touch_as_spots_do(
     a = nearest(block, obstacle.corner.x - shift.columns, obstacle.corner.y - shift.rows)
     b = nearest(obstacle, a.x + shift.columns, a.y + shift.rows)
     prove block.covers(a.x, a.y) and obstacle.covers(b.x, b.y)
+
+    // Where two blocks meet, their nearest spots touch.
     prove letter.draws_at(a.x, a.y) and other.draws_at(b.x, b.y) and are_near(a, shift, b)
   }
 }

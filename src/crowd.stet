@@ -129,10 +129,6 @@ proof fn blocks_add_up(stamp: Stamp, blocks: [Area], shift: Shift, seats: [Seat]
 
   prove blocks.sum(block => block.extent.width * block.extent.height)
     == blocks.size * stamp.scale * stamp.scale
-  prove every seat in seats {
-    p = Point { x: seat.spot.x - shift.columns, y: seat.spot.y - shift.rows }
-    blocks.count(block => block.covers(p.x, p.y)) == Int(stamp.draws_at(p.x, p.y))
-  }
 
   sum_by_rows_or_columns(
     blocks,

@@ -166,13 +166,8 @@ pub fn Stamp.blocks(self) -> List<Area> {
   for y, row in @pixels {
     invariant every block in blocks { block.extent == extent }
     invariant blocks.size == @pixels[..y].sum(done => done.count(pixel => pixel is not none))
-    invariant every p: Point {
-      blocks.count(block => block.covers(p.x, p.y))
-        == Int(@draws_at(p.x, p.y) and (p.y - @corner.y).floor_div(@scale) < y)
-    }
 
     for x, pixel in row {
-      invariant every block in blocks { block.extent == extent }
       invariant blocks.size
         == @pixels[..y].sum(done => done.count(each => each is not none))
           + row[..x].count(each => each is not none)

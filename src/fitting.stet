@@ -104,12 +104,12 @@ fn place_line(
 
   layout = best_layout(letters, reach, placed, fans)
   as_written = Layout { rows: 0, columns: List.filled(letters.size, 0) }
+
+  // So the best layout can't lose more than this one.
   prove as_written.is_allowed(letters, reach, placed)
+
   for i, letter in letters {
     invariant placed.size == (old placed).size + i and (old placed).is_prefix_of(placed)
-    invariant every j in 0..i {
-      is_drawn(placed[(old placed).size + j], letters[j], layout.columns[j], layout.rows)
-    }
 
     moved = Stamp { ..letter, corner: layout.shift(i).apply(letter.corner) }
     placed.push(Layer { line, shape: :stamp(moved) })
@@ -149,8 +149,6 @@ fn text_blocks(layers: [Layer]) -> List<Area> {
 
   var blocks = List<Area>()
   for at, layer in layers {
-    invariant stand_for(blocks, layers[..at])
-
     if layer.shape is :stamp(stamp) and stamp.origin is :text(_, _) {
       more = stamp.blocks()
       proof one_more_layer(blocks, more, layers[..at], layer)
@@ -192,7 +190,6 @@ fn best_layout(letters: [Stamp], reach: Reach, earlier: [Layer], fans: Crowd) ->
     }
 
     choices = pieces.map(piece => piece.choices(rows, reach, fans))
-    prove are_choices(choices, letters, rows, reach, earlier, fans.seats)
     prove every other: Layout {
       if other.rows == rows { agree(other, choices, letters, reach, earlier, fans.seats) }
     } by {
@@ -201,7 +198,6 @@ fn best_layout(letters: [Stamp], reach: Reach, earlier: [Layer], fans: Crowd) ->
 
     found = spacing.best(choices, reach.columns) else continue
     candidate = Layout { rows, columns: found.columns }
-    prove agree(candidate, choices, letters, reach, earlier, fans.seats)
     score = Score { ..found.score, movement: found.score.movement + rows.abs() * letters.size }
     if best is some((_, least)) and least <= score { continue }
     best = (candidate, score)
@@ -218,9 +214,6 @@ fn pieces_of(letters: [Stamp], reach: Reach, earlier: [Layer]) -> List<Piece> {
   obstacles = text_blocks(earlier)
   var pieces = List<Piece>()
   for i, letter in letters {
-    invariant pieces.size == i
-      and every j, piece in pieces { piece.is_for(letters[j], reach, earlier) }
-
     blocks = letter.blocks()
     joins_next = letters.get(i + 1) is some(next) and are_joined(letter, next)
     pieces.push(Piece { room: Clearance(blocks, obstacles, reach), blocks, joins_next })

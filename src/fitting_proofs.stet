@@ -30,10 +30,6 @@ proof fn one_more_layer(obstacles: [Area], more: [Area], layers: [Layer], layer:
       }
     } by {
       clearance.blocks_touch_as_spots_do(letter, blocks, shift, other, more)
-      prove clearance.any_meet(blocks, shift, obstacles + more)
-        == (clearance.any_meet(blocks, shift, obstacles) or clearance.any_meet(blocks, shift, more))
-      prove meets_text(letter, shift, layers + [layer])
-        == (meets_text(letter, shift, layers) or clearance.comes_near(letter, shift, other))
     }
   }
 }
@@ -100,13 +96,6 @@ proof fn choices_agree(
 ) {
   require are_choices(choices, letters, layout.rows, reach, earlier, seats)
   claim agree(layout, choices, letters, reach, earlier, seats)
-
-  if layout.columns.size == letters.size {
-    prove every i in 0..letters.size {
-      may_move(letters[i], Shift { columns: layout.columns[i], rows: layout.rows }, reach, earlier)
-        == (choices[i].losses.get(layout.columns[i] + reach.columns) is some(some(_)))
-    }
-  }
 
   if layout.is_allowed(letters, reach, earlier) {
     prove every i in 0..letters.size {

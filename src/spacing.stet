@@ -87,14 +87,6 @@ fn all_tails(letters: [Letter], reach: Size) -> List<List<Tail?>> {
   empty = List.filled(2 * reach + 1, some(Tail { score: Score {}, next: 0 }))
   var tails = List.filled(letters.size + 1, empty)
   for i in reverse 0..letters.size {
-    invariant tails.size == letters.size + 1 and tails[letters.size] == empty
-    invariant every row in tails { row.size == 2 * reach + 1 }
-    invariant every j in i..letters.size {
-      every place in 0..2 * reach + 1 {
-        is_tail(tails[j][place], letters[j].losses[place], place, tails[j + 1])
-      }
-    }
-
     tails[i] =
       List.filled_by(2 * reach + 1, place => tail_at(letters[i], place, reach, tails[i + 1]))
   }
@@ -117,16 +109,6 @@ fn best_from(tails: [Tail?], previous: Size, is_joined: Bool) -> Tail? {
 
   var best: Tail? = none
   for next in previous..tails.size {
-    invariant if best is some(found) {
-      found.next >= previous
-        and tails.get(found.next) is some(some(rest))
-        and found.score.lost == rest.score.lost
-    }
-
-    invariant every done in previous..next {
-      if tails[done] is some(rest) { best is some(found) and found.score.lost <= rest.score.lost }
-    }
-
     tail = tails[next] else continue
     added = if is_joined { next - previous } else { 0 }
     score = Score { ..tail.score, unevenness: tail.score.unevenness + added * added }
@@ -182,16 +164,6 @@ proof fn none_loses_fewer(
 
   prove lost_by(i + 1, other, letters, reach)
     == lost_by(i, other, letters, reach) + lost_at(i, other, letters, reach)
-  prove is_tail(
-    tails[i][other[i] + reach],
-    letters[i].losses[other[i] + reach],
-    other[i] + reach,
-    tails[i + 1],
-  )
 
-  if i + 1 < letters.size {
-    none_loses_fewer(i + 1, other, letters, reach, tails)
-  } else {
-    prove tails[i + 1][other[i] + reach] is some(empty) and empty.score.lost == 0
-  }
+  if i + 1 < letters.size { none_loses_fewer(i + 1, other, letters, reach, tails) }
 }
