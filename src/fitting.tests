@@ -222,3 +222,10 @@ test "the largest scale is fitted, and counted exactly" with scenarios {
     "line 6: rows -1, columns H -2 H -2, spots lost 156,797,324,480,502,300,636 (was 156,797,324,480,502,300,658)",
   ])
 }
+
+test "a row counts as movement for every letter, so one letter steps aside instead" with scenarios {
+  layout = "rows 8-1 seats 8\nunusable row 1 seats 2"
+  expect_fits(layout, `text "! !" verde at 2 2 fit 1 1`, [
+    "line 6: rows 0, columns ! -1 ! 0, spots lost 0 (was 1)",
+  ])
+}
