@@ -12,7 +12,7 @@ day, a leader calls the numbered cues, and each fan acts only on the cues that t
 
 | Command | What it prints |
 |-|-|
-| `check` | Warnings about details that fall into gaps, and the leader's list of cues. Start here. |
+| `check` | Warnings about details that fall into gaps, what `fit` moved, and the leader's list of cues. Start here. |
 | `preview` | The stand at each cue, drawn by following the cards, in letters or with `--svg` in color. |
 | `packing` | How many of each sheet to print, and a packing list for each row. |
 | `cards` | Each different card, with the seats that share it. `--html` makes a page to cut up, with a slip for each seat, and `--lang pt` words the cards in Portuguese. |
@@ -76,14 +76,44 @@ A scene draws its picture in layers, and then says how it's shown.
 | `fill PAINT` | The whole stand. A PAINT is a color's name, or `down` for no sheet. |
 | `stripes SLANT WIDTH PAINT PAINT...` | Repeating stripes: `vertical`, `horizontal` or `diagonal`. |
 | `box WIDTH HEIGHT PAINT [at X Y]` | A rectangle. There are also `oval` and `diamond`. |
-| `text WORDS COLOR [scale N] [at X Y]` | Capitals 7 rows tall, with Portuguese accents, digits and `!?.,:'-+/#♥★`. |
-| `art [scale N] [at X Y]` | Pixel art in the following lines, up to `end`. A pixel is a color's letter, or `.` to see through. |
+| `text WORDS COLOR [scale N] [at X Y] [fit COLUMNS ROWS]` | Capitals 7 rows tall, with Portuguese accents, digits and `!?.,:'-+/#♥★`. |
+| `art [scale N] [at X Y] [fit COLUMNS ROWS]` | Pixel art in the following lines, up to `end`. A pixel is a color's letter, or `.` to see through. |
 | `hold TIME` | Shows the picture for that long. Times are in seconds, to a tenth. |
 | `wipe WAY by N every TIME` | Uncovers the picture over the last one, N seats or rows at each cue. A WAY is `right`, `left`, `down`, `up` or `outward`. |
 | `wave WAY PAINT width N by N every TIME` | Sends a band across the picture. |
 
 `at` gives the column and the row of the top left corner, counted from 1 at the top left of the
 stand, aisles included. Either may be `center`, which is the default.
+
+## Fitting letters to the seats
+End a `text` line, or the first line of `art`, with `fit COLUMNS ROWS` to have its letters moved out
+of the gaps. Both numbers are whole, from 0 to 40.
+
+    text "GALO DOIDO" branco scale 2 fit 4 2
+
+A letter is any character but a space, with its accent, and art counts as one letter. Moves are
+measured from where the line is drawn without `fit`, and it may always stay there.
+- The whole line may move up or down by at most ROWS.
+- Each letter may move left or right by at most COLUMNS. Letters keep their shapes and their order,
+  and are never closer together than as written.
+- A letter that moves may not cover or touch, even at a corner, a spot of an earlier `text` line of
+  its scene, where that line finally stands. Other layers play no part, so a letter can move under
+  later text. Write first the lines that have to stay put.
+
+Each of these settles the ties of the one before:
+1. The fewest lost spots: those that are off the stand or have no usable seat, even under a later layer.
+2. The evenest words: the least sum of the squares of the columns added between neighboring letters
+   that have no space between them.
+3. The least movement: columns plus rows, summed over the letters.
+4. The highest.
+5. The first letter furthest left, then the second, and so on.
+
+The fitted picture is the design from then on, for every command, for the warnings and for the limit
+on changes. A line that still loses spots is accepted. `check` and `plan` list every `fit` after the
+warnings, with plus for down or right. On the example's stand, the line above gives:
+
+    FITTED: 1
+      line 6: rows 0, columns G -2 A -2 L -2 O -2 D +2 O +2 I +2 D +2 O +2, spots lost 0 (was 56)
 
 ## Limits
 | At most | Counting |
@@ -110,6 +140,10 @@ These are proved, for every stand and show that's accepted:
   bag's count equals what's in its packets, and the print order equals all the bags together.
 - If a letter or art has a pixel off the edge of the stand, or one that's on top where there's no
   usable seat, there's a warning about the line that draws it.
+- A fitted line's letters keep their shapes, and stay within their reach, level, in order and no
+  closer than as written. None moves onto or beside earlier text.
+- No layout that keeps those rules loses fewer spots than the one that's drawn, so fitting never
+  loses more than as written. Both counts of lost spots are exact.
 
 That no seat changes twice within the limit is checked on every run. The proof is that the check lets
 no rushed seat through, and refuses a show only if some seat really is rushed.
@@ -121,18 +155,25 @@ put into words. So these are only tested:
   and names the right line, and that nothing within them is refused.
 - What stripes, shapes, letters, wipes and waves look like, and which layer is on top. Every
   character and accent is compared with a specimen, pixel by pixel.
+- The rest of fitting: that each `fit` is given its own line's letters and its scene's earlier layers,
+  and which layout wins among those that lose the fewest spots.
 - Warnings about stripes and shapes, what each warning says, and that none is needless.
 - Which seat and cues a refusal names.
 - Keeping the kinds of sheet few.
 - All that's printed: the cards and slips in both languages, the totals and packing lists, the
-  leader's cues, the previews, and the warnings that go with cards and packing lists.
+  leader's cues, the list of fitted lines, the previews, and the warnings that go with cards and
+  packing lists.
 
 The main test is a rehearsal, in src/rehearsal.tests. It writes out generated stands and shows, has
 imaginary fans and packers work from the printed text alone, and compares what they do, the warnings
-and the previews with a separate model. Each show is tried at the longest limit that it can keep,
-and at a tenth of a second more. Nothing tests how a browser lays out the slips or the storyboard.
+and the previews with a separate model, which fits a line by trying every layout. Each show is tried
+at the longest limit that it can keep, and at a tenth of a second more. Nothing tests how a browser
+lays out the slips or the storyboard.
 
 A stadium of 80,000 seats with 221 cues takes a second or two at most for any command. Its slips
 come to 380 MB of HTML. At all three limits, with one wave, most commands take some 20 seconds, and
 `preview` a minute or so. What's printed is first held in memory, about twice over, so that preview
 in letters, which comes to 4 GB, needs 8.
+
+Ten lines of twenty letters with `fit 40 40` take under a second on 80,000 seats, at any scale.
+Filling the largest stand with such lines, or with one piece of fitted art, adds 10 to 20 seconds.

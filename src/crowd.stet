@@ -2,7 +2,8 @@
 import ./figures { Area, Point, Shift, Stamp }
 import ./stand { Extent, Seat, Stand }
 
-// `before[y][x]` is how many fans are both above row `y` and to the left of column `x`.
+// `before[y][x]` is how many fans are both above row `y` and to the left of column `x`. `seats`
+// has the usable seats, which the claims count.
 pub type Crowd { pub readonly seats: List<Seat>, extent: Extent, before: List<List<Int>> }
   claim @extent.width >= 0
     and @extent.height >= 0
