@@ -1,7 +1,10 @@
 # Notes
 
 ## Open questions
-None.
+- **May a `pair` make a fan carry an extra sheet?** Its ticket says that a seat which shows either
+  color gets the pair's sheet, and doesn't mention rule 6. With `pair verde branco`, a seat that shows
+  only verde and azul would then carry two sheets where one will do. For now rule 6 wins at just such
+  seats, so that one gets `verde/azul`. If the pair should win, rule 6 has to change.
 
 ## Rules that must always hold
 1. If we all follow our cards, every usable seat shows the designed color at every cue.
@@ -18,6 +21,8 @@ None.
     than the one chosen.
 11. Fitted letters stay within their reach, level, in order and no closer than as written, and never
     move onto or beside earlier text.
+12. If I show both colors of a `pair`, I have them on one sheet, and I'm never told to swap from one
+    to the other.
 
 ## Decided by the owner
 - A show that's too fast is refused. Raising, flipping, swapping and lowering all count as changes.
@@ -53,7 +58,12 @@ None.
   stand, in an aisle or painted over. The blanks inside and between letters aren't spots.
 - Fitted art keeps clear of earlier text too, but nothing has to keep clear of art.
 - The counts under `FITTED` are exact at any scale, however far the line runs off the stand.
-- A packet with an odd number of colors gets a sheet that's printed anyway, with one side unused.
+- A seat that shows just one color of a `pair` gets that sheet only if it has a side to spare, which
+  takes an odd number of colors. The first such `pair` line gets that side. The seat's colors from
+  any others are paired with the rest of its colors.
+- Otherwise a packet with an odd number of colors gets a sheet that's printed anyway, with one side
+  unused. That side never has a color from a `pair`.
+- If both colors of a `pair` line are already in a pair, the mistake names the first.
 - A usable seat that never shows anything still gets a card, with no sheets.
 - Cards are numbered in the order in which their seats first appear, from the top left.
 - Extra spaces in a row's or a color's name are dropped, but capitals count: `a` and `A` are two rows.
