@@ -2,6 +2,7 @@
 // the next. `Show.track` is the definition of the design that the cards have to reproduce.
 import ./cards { Seconds }
 import ./figures { Reach }
+import ./pairing { Pairs }
 import ./palette { Color, Palette }
 import ./picture { Picture }
 import ./stand { Extent, Spot }
@@ -26,6 +27,7 @@ pub data Show {
   title: Text,
   limit: Interval,  // The least time between one fan's changes.
   palette: Palette,
+  pairs: Pairs,
   extent: Extent,
   scenes: List<Scene>,
   cues: List<Cue>,

@@ -2,6 +2,7 @@
 import ./cards { Seconds }
 import ./figures { Outline, Reach, Stamp }
 import ./lettering
+import ./pairing { Pairs }
 import ./palette { Palette }
 import ./picture { Layer, Picture, Shape }
 import ./script { Count, Line, Mistake }
@@ -17,6 +18,7 @@ type Draft {
   title: Text? = none,
   limit: Interval? = none,
   palette: Palette = Palette(),
+  pairs: Pairs = Pairs(),
   scenes: List<Scene> = [],
   scene_line: Int = 0,
   cues: List<Cue> = [],
@@ -50,6 +52,7 @@ fn Draft.read_statement(edit self, edit line: Line, edit following: Deque<Line>)
       @limit = read_seconds(edit line)
     }
     "color" => @palette.declare(edit line)
+    "pair" => @pairs.declare(edit line, @palette)
     "scene" => @start_scene(edit line)
     "fill" => @draw(line.number, :fill(@palette.read_paint(edit line)))
     "stripes" => @draw(line.number, :stripes(picture.read_stripes(edit line, @palette)))
@@ -190,6 +193,7 @@ fn Draft.finish(self) -> Show {
     title,
     limit,
     palette: @palette,
+    pairs: @pairs,
     extent: @extent,
     scenes: @scenes,
     cues,
