@@ -1,5 +1,6 @@
 // A seat's track is what it shows at each cue. A card is the same thing as a fan reads it: a packet
 // of sheets, and only the cues at which something changes.
+import ./pairing { Pairs }
 import ./palette { Color }
 import ./sheets { Sheet }
 
@@ -105,7 +106,7 @@ fn steps_for(track: [Color?], packet: [Sheet]) -> List<Step> {
   steps
 }
 
-pub fn Card.new(track: [Color?], stock: [Sheet]) -> Card {
+pub fn Card.new(track: [Color?], pairs: Pairs, stock: [Sheet]) -> Card {
   claim reproduces(result, track)
   claim is_supplied(result)
   claim every shown in track {
@@ -115,7 +116,7 @@ pub fn Card.new(track: [Color?], stock: [Sheet]) -> Card {
   claim lists_only_changes(result.steps, track)
   claim result.packet.size == (colors_in(track).size + 1) / 2
 
-  packet = sheets.pack(colors_in(track), stock)
+  packet = sheets.pack(colors_in(track), pairs, stock)
   steps = steps_for(track, packet)
   Card { packet, steps }
 }

@@ -97,8 +97,9 @@ pub fn compile(design: Show, seats: [Seat]) -> Plan {
   }
 
   (tracks, assignments) = group_by_track(design, seats)
-  stock = sheets.choose_stock(demands(tracks, assignments))
-  plan = Plan { cards: tracks.map(track => Card(runs.expand(track), stock)), assignments }
+  stock = sheets.choose_stock(demands(tracks, assignments), design.pairs)
+  deck = tracks.map(track => Card(runs.expand(track), design.pairs, stock))
+  plan = Plan { cards: deck, assignments }
   plan.check_pace(design)
   prove every i in 0..tracks.size {
     cards.is_unhurried(runs.in_full(tracks[i]), design.times(), design.limit)

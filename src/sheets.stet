@@ -1,5 +1,7 @@
-// Pairs colors onto two-sided sheets. `choose_stock` proposes the kinds of sheet to print, and
-// `pack` makes a complete and smallest packet whatever was proposed.
+// Pairs colors onto two-sided sheets. The show's own pairs come first. `choose_stock` proposes the
+// other kinds of sheet to print, and `pack` makes a complete and smallest packet whatever was
+// proposed.
+import ./pairing { Pairs }
 import ./palette { Color }
 
 // A sheet with no `back` is printed on one side only.
@@ -12,18 +14,20 @@ pub data Demand { colors: List<Color>, seats: Size }
 
 // Chooses kinds of sheet that many packets can share, since each kind is another print run. They're
 // in the order in which `pack` should try them.
-pub fn choose_stock(take unpaired: List<Demand>) -> List<Sheet> {
+pub fn choose_stock(take unpaired: List<Demand>, pairs: Pairs) -> List<Sheet> {
+  for edit demand in unpaired { _ = set_aside(edit demand.colors, pairs) }
+
   var stock = List<Sheet>()
   while most_wanted_pair(unpaired) is some((front, back)) {
     stock.push(Sheet { front, back })
     for edit demand in unpaired { _ = remove_pair(edit demand.colors, front, back) }
   }
 
-  // Each packet has one color left at most. Those that are on no sheet yet can share one.
+  // Each packet has one color left at most. Those that no sheet suits yet can share one.
   var strays = List<Color>()
   for demand in unpaired {
     for color in demand.colors {
-      if not stock.any(sheet => sheet.has(color)) { strays.push_unique(color) }
+      if not stock.any(sheet => sheet.suits_odd(color, pairs)) { strays.push_unique(color) }
     }
   }
 
@@ -62,16 +66,34 @@ fn remove_pair(edit colors: List<Color>, front: Color, back: Color) -> Bool {
   true
 }
 
+// Returns the show's pairs that a seat with these colors gets, and removes the colors that are on
+// them. A pair never costs a fan an extra sheet, so one that's only half shown needs a side to
+// spare, and only an odd number of colors leaves one.
+fn set_aside(edit colors: List<Color>, pairs: Pairs) -> List<Sheet> {
+  var taken = List<Sheet>()
+  for sheet in pairs.sheets {
+    if sheet.back is some(back) and remove_pair(edit colors, sheet.front, back) {
+      taken.push(sheet)
+    } else if colors.size % 2 == 1 and colors.find_where(color => sheet.has(color)) is some(at) {
+      _ = colors.remove(at)
+      taken.push(sheet)
+    }
+  }
+
+  taken
+}
+
 pub spec fn holds(packet: [Sheet], color: Color) -> Bool {
   any sheet in packet { sheet.front == color or sheet.back == color }
 }
 
 // Makes the packet for a seat that shows these different colors.
-pub fn pack(colors: [Color], stock: [Sheet]) -> List<Sheet> {
+pub fn pack(colors: [Color], pairs: Pairs, stock: [Sheet]) -> List<Sheet> {
   claim every color in colors { holds(result, color) }
   claim result.size == (colors.size + 1) / 2
 
-  var packet = List<Sheet>(), left = copy colors
+  var left = copy colors
+  var packet = set_aside(edit left, pairs)
   for sheet in stock {
     if sheet.back is some(back) and remove_pair(edit left, sheet.front, back) { packet.push(sheet) }
   }
@@ -81,13 +103,18 @@ pub fn pack(colors: [Color], stock: [Sheet]) -> List<Sheet> {
     invariant every color in colors { left.has(color) or holds(packet, color) }
 
     back = left.pop()
-    packet.push(if back is none { sheet_with(front, stock) } else { Sheet { front, back } })
+    packet.push(if back is none { sheet_with(front, pairs, stock) } else { Sheet { front, back } })
   }
 
   packet
 }
 
 // An odd color out takes a sheet that's being printed anyway, and leaves its other side unused.
-fn sheet_with(color: Color, stock: [Sheet]) -> Sheet {
-  stock.first_where(sheet => sheet.has(color)) else Sheet { front: color, back: none }
+fn sheet_with(color: Color, pairs: Pairs, stock: [Sheet]) -> Sheet {
+  stock.first_where(sheet => sheet.suits_odd(color, pairs)) else Sheet { front: color, back: none }
+}
+
+// The stock can have a pair's color, for seats with no side to spare. Other seats aren't given it.
+fn Sheet.suits_odd(self, color: Color, pairs: Pairs) -> Bool {
+  @has(color) and not pairs.has(@front) and not (@back is some(back) and pairs.has(back))
 }
