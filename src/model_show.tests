@@ -1,6 +1,7 @@
 // Writes out a generated show, and says what it should mean in a venue. It calls none of the
 // program's code. Times are in tenths of a second.
 import ./model_fitting { fit }
+import ./model_pairs { Couple }
 import ./model_picture { Drawing, Mark, Paint, picture }
 import ./model_stand { Fan, Small, Venue }
 import ./model_warnings { problems }
@@ -36,6 +37,7 @@ pub fn Call.clock(self) -> Text {
 // `script` is the show file, except for its limit. `now` is when the next cue would start.
 pub data Model {
   venue: Venue,
+  couples: List<Couple>,
   script: Text = "show Ensaio\n",
   cues: List<Call> = [],
   now: Int = 0,
@@ -44,13 +46,15 @@ pub data Model {
   fits: List<Text> = [],
 }
 
-pub fn Model.new(venue: Venue, acts: Acts) -> Model {
-  var model = Model { venue }
+pub fn Model.new(venue: Venue, acts: Acts, couples: [Couple] = []) -> Model {
+  var model = Model { venue, couples }
   for paint in Paint.all {
     if paint is not :down {
       model.script += "color {paint.letter()} {paint.name} {paint.hex()}\n"
     }
   }
+
+  for couple in couples { model.script += couple.source() }
 
   all_down = picture([], venue)
   var before = all_down

@@ -4,7 +4,8 @@
 import server/scenarios { run_command, write_file }
 import ./handouts { Handout, Tongue, from_cards, from_slips, number, seats_in, single_spaced }
 import ./main as program
-import ./model_picture { Drawing, Paint, Place, Reach, Word }
+import ./model_pairs { check_pairs, couples_of }
+import ./model_picture { Drawing, Paint, Paints, Place, Reach, Word }
 import ./model_show { Act, Acts, Drawings, Model, Motion, Pause, Tenths, seconds }
 import ./model_stand { Layout, Number, Stairs, Tier, Venue }
 import ./samples { output_of }
@@ -150,6 +151,24 @@ test "a rehearsal with fitted lines close together" (
   })
 }
 
+// The stripes cross, so that seats show many different sets of colors.
+test "a rehearsal with pairs" (paired: [Paint; 6], stripes: [Paints; 3], wave: Paint)
+    with scenarios {
+  acts: Acts = [
+    still([:stripes(:vertical, 1, stripes[0])]),
+    still([:stripes(:horizontal, 1, stripes[1])]),
+    still([:stripes(:diagonal, 2, stripes[2])]),
+    Act {
+      drawings: [],
+      showings: [:wave(Motion { way: :left, stride: 4, interval: 20 }, wave, 1)],
+    },
+  ]
+
+  scenarios.run(program.main, autostart: false, () => {
+    rehearse(Model(Venue(every_kind_of_row), acts, couples_of(paired)), 600)
+  })
+}
+
 // The show has to be refused under any limit that's above its shortest pause, and to go ahead under
 // one that's just that long.
 fn rehearse(model: Model, excess: Int) {
@@ -203,7 +222,9 @@ fn perform(model: Model) {
     handout = handouts[fan.name]
     shows: List<Text> = model.cues.map(cue => cue.paints[index].name)
     expect handout.shows == shows
-    expect handout.packet.size == Set.of(shows.filter(shown => shown != "down")).size.ceil_div(2)
+    colors = Set.of(shows.filter(shown => shown != "down"))
+    expect handout.packet.size == colors.size.ceil_div(2)
+    check_pairs(handout.packet, colors, model.couples)
     if not cards_by_shows.has(shows) { cards_by_shows[shows] = cards_by_shows.size + 1 }
     expect handout.card == cards_by_shows[shows]
   }

@@ -1,3 +1,5 @@
+import ./samples { show_of }
+
 test "the pair that most seats need is printed first" {
   stock = choose_stock(
     [Demand { colors: [0, 1, 2], seats: 5 }, Demand { colors: [1, 2], seats: 1 }],
@@ -34,4 +36,25 @@ test "packets use the chosen stock and nothing else" (wanted: List<(List<FewColo
   stock = choose_stock(demands, Pairs())
   used = demands.flat_map(demand => pack(demand.colors, Pairs(), stock))
   expect Set.of(used) == Set.of(stock)
+}
+
+test "where no pair is split, the other colors are packed as if they were the only ones" (
+  wanted: List<(Set<FewColors>, u8)>,
+) {
+  // The pair is of colors 1 and 0.
+  pairs = show_of("pair branco verde\nscene S\nhold 2s", 1, 1).pairs
+  var demands = List<Demand>(), rest = List<Demand>()
+  for (drawn, seats) in wanted {
+    var colors: List<Color> = drawn.map(color => color)
+    others = colors.filter(color => color > 1)
+    if colors.size == others.size + 1 and others.size % 2 == 1 { colors = others + [0, 1] }
+    demands.push(Demand { colors, seats })
+    rest.push(Demand { colors: others, seats })
+  }
+
+  (stock, plain_stock) = (choose_stock(demands, pairs), choose_stock(rest, Pairs()))
+  for i, demand in demands {
+    first = pairs.sheets.filter(sheet => demand.colors.any(color => sheet.has(color)))
+    expect pack(demand.colors, pairs, stock) == first + pack(rest[i].colors, Pairs(), plain_stock)
+  }
 }
