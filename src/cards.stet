@@ -44,6 +44,13 @@ pub spec fn is_supplied(card: Card) -> Bool {
   }
 }
 
+// A seat that shows both colors of a pair has them on that sheet, and on no other.
+pub spec fn honors(card: Card, track: [Color?], pairs: Pairs) -> Bool {
+  every pair in pairs.sheets {
+    if track.has(pair.front) and track.has(pair.back) { sheets.keeps_together(card.packet, pair) }
+  }
+}
+
 pub spec fn changes_at(track: [Color?], cue: Int) -> Bool {
   0 <= cue < track.size
     and if cue == 0 { track[0] is not none } else { track[cue] != track[cue - 1] }
@@ -115,6 +122,7 @@ pub fn Card.new(track: [Color?], pairs: Pairs, stock: [Sheet]) -> Card {
 
   claim lists_only_changes(result.steps, track)
   claim result.packet.size == (colors_in(track).size + 1) / 2
+  claim honors(result, track, pairs)
 
   packet = sheets.pack(colors_in(track), pairs, stock)
   steps = steps_for(track, packet)

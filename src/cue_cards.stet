@@ -51,6 +51,19 @@ pub fn instructions(card: Card, design: Show) -> List<Instruction> {
       and can_follow(result.get(i - 1), line)
   }
 
+  // A fan who has a pair on one sheet is told to flip between its colors, and never to swap.
+  claim every pair in card.packet {
+    every i in 1..result.size {
+      if sheets.keeps_together(card.packet, pair)
+          and cards.color_on(card.packet, card.steps[i - 1].face) is some(before)
+          and cards.color_on(card.packet, card.steps[i].face) is some(after)
+          and pair.has(before)
+          and pair.has(after) {
+        result[i].action is :flip
+      }
+    }
+  }
+
   var found = List<Instruction>(), holding: Face? = none
   for step in card.steps {
     invariant found.last()?.raised?.sheet == holding.map(face => face.sheet + 1)

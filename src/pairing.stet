@@ -5,6 +5,10 @@ import ./sheets { Sheet }
 
 // The sheets are in the order of their lines.
 pub type Pairs { pub readonly sheets: List<Sheet> }
+  claim every sheet in @sheets { sheet.back is some(back) and back != sheet.front }
+  claim every j in 0..@sheets.size {
+    every i in 0..j { not sheets.overlap(@sheets[i], @sheets[j]) }
+  }
 
 pub fn Pairs.new() -> Pairs { Pairs { sheets: [] } }
 

@@ -96,6 +96,12 @@ pub fn compile(design: Show, seats: [Seat]) -> Plan {
     }
   }
 
+  claim if succeeds {
+    every given in result.assignments {
+      cards.honors(result.cards[given.card], design.track(given.seat.spot), design.pairs)
+    }
+  }
+
   (tracks, assignments) = group_by_track(design, seats)
   stock = sheets.choose_stock(demands(tracks, assignments), design.pairs)
   deck = tracks.map(track => Card(runs.expand(track), design.pairs, stock))

@@ -58,6 +58,13 @@ fn remove_pair(edit colors: List<Color>, front: Color, back: Color) -> Bool {
     colors.has(color) or (result and (color == front or color == back))
   }
 
+  claim result == (front != back and (old colors).has(front) and (old colors).has(back))
+  claim every color: Color {
+    colors.count(each => each == color)
+      == (old colors).count(each => each == color)
+        - if result and (color == front or color == back) { 1 } else { 0 }
+  }
+
   first = colors.find(front) else return false
   second = colors.find(back) else return false
   if first == second { return false }
@@ -70,8 +77,26 @@ fn remove_pair(edit colors: List<Color>, front: Color, back: Color) -> Bool {
 // them. A pair never costs a fan an extra sheet, so one that's only half shown needs a side to
 // spare, and only an odd number of colors leaves one.
 fn set_aside(edit colors: List<Color>, pairs: Pairs) -> List<Sheet> {
+  claim result.size + (colors.size + 1) / 2 == ((old colors).size + 1) / 2
+  claim every color in old colors { colors.has(color) or holds(result, color) }
+  claim every pair in pairs.sheets {
+    if are_different(old colors) and shows_both(old colors, pair) {
+      keeps_together(result, pair) and every color in colors { not pair.has(color) }
+    }
+  }
+
   var taken = List<Sheet>()
-  for sheet in pairs.sheets {
+  for i, sheet in pairs.sheets {
+    invariant taken.size + (colors.size + 1) / 2 == ((old colors).size + 1) / 2
+    invariant every color in old colors { colors.has(color) or holds(taken, color) }
+    invariant if are_different(old colors) { are_different(colors) }
+    invariant every each in taken { pairs.sheets[..i].has(each) }
+    invariant every pair in pairs.sheets[..i] {
+      if are_different(old colors) and shows_both(old colors, pair) {
+        keeps_together(taken, pair) and every color in colors { not pair.has(color) }
+      }
+    }
+
     if sheet.back is some(back) and remove_pair(edit colors, sheet.front, back) {
       taken.push(sheet)
     } else if colors.size % 2 == 1 and colors.find_where(color => sheet.has(color)) is some(at) {
@@ -87,20 +112,57 @@ pub spec fn holds(packet: [Sheet], color: Color) -> Bool {
   any sheet in packet { sheet.front == color or sheet.back == color }
 }
 
+spec fn are_different(colors: [Color]) -> Bool {
+  every color: Color { colors.count(each => each == color) <= 1 }
+}
+
+pub spec fn overlap(a: Sheet, b: Sheet) -> Bool {
+  a.front == b.front
+    or a.back == b.front
+    or b.back == a.front
+    or (a.back is not none and a.back == b.back)
+}
+
+pub spec fn shows_both(colors: [Color], pair: Sheet) -> Bool {
+  colors.has(pair.front) and pair.back is some(back) and colors.has(back)
+}
+
+// The packet has the pair's sheet, and no other with either of its colors.
+pub spec fn keeps_together(packet: [Sheet], pair: Sheet) -> Bool {
+  packet.has(pair) and every j in 0..packet.size {
+    every i in 0..j { not (overlap(packet[i], pair) and overlap(packet[j], pair)) }
+  }
+}
+
 // Makes the packet for a seat that shows these different colors.
 pub fn pack(colors: [Color], pairs: Pairs, stock: [Sheet]) -> List<Sheet> {
+  proved require are_different(colors)
   claim every color in colors { holds(result, color) }
   claim result.size == (colors.size + 1) / 2
+  claim every pair in pairs.sheets {
+    if shows_both(colors, pair) { keeps_together(result, pair) }
+  }
 
   var left = copy colors
   var packet = set_aside(edit left, pairs)
   for sheet in stock {
+    invariant every pair in pairs.sheets {
+      if shows_both(colors, pair) {
+        keeps_together(packet, pair) and every color in left { not pair.has(color) }
+      }
+    }
+
     if sheet.back is some(back) and remove_pair(edit left, sheet.front, back) { packet.push(sheet) }
   }
 
   while left.pop() is some(front) {
     invariant packet.size + (left.size + 1) / 2 == (colors.size + 1) / 2
     invariant every color in colors { left.has(color) or holds(packet, color) }
+    invariant every pair in pairs.sheets {
+      if shows_both(colors, pair) {
+        keeps_together(packet, pair) and every color in left { not pair.has(color) }
+      }
+    }
 
     back = left.pop()
     packet.push(if back is none { sheet_with(front, pairs, stock) } else { Sheet { front, back } })
