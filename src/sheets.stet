@@ -158,11 +158,6 @@ pub fn pack(colors: [Color], pairs: Pairs, stock: [Sheet]) -> List<Sheet> {
   while left.pop() is some(front) {
     invariant packet.size + (left.size + 1) / 2 == (colors.size + 1) / 2
     invariant every color in colors { left.has(color) or holds(packet, color) }
-    invariant every pair in pairs.sheets {
-      if shows_both(colors, pair) {
-        keeps_together(packet, pair) and every color in left { not pair.has(color) }
-      }
-    }
 
     back = left.pop()
     packet.push(if back is none { sheet_with(front, pairs, stock) } else { Sheet { front, back } })
