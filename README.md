@@ -85,6 +85,26 @@ A scene draws its picture in layers, and then says how it's shown.
 `at` gives the column and the row of the top left corner, counted from 1 at the top left of the
 stand, aisles included. Either may be `center`, which is the default.
 
+## Choosing which colors go back to back
+The program pairs colors onto sheets by itself. To choose a sheet, because flipping is quicker than
+swapping or because the print shop has it ready-made, write:
+
+    pair verde branco
+
+A `pair` takes exactly two colors, both declared on earlier lines, and no color may be named twice.
+It may stand wherever `color` may, and applies to the whole show. A show may have several.
+- A seat that shows both colors has them on that sheet, and flips from one to the other.
+- A seat that shows just one of them gets that sheet too, unless it would then carry more sheets
+  than its colors need. So it has to show an odd number of colors, and only one such pair fits: the
+  first in the file. Otherwise the color is paired with the seat's others, and a seat that shows
+  only verde and azul gets `verde/azul`.
+- The sheet is named as written, here `verde/branco`. A pair that no seat gets isn't printed.
+- In a packet these sheets come first, in the order of their lines. The other colors are paired among
+  themselves.
+
+Cues, card numbers, warnings and previews stay the same. In the example show, that line takes the
+swaps from 11,644 down to 10,054.
+
 ## Fitting letters to the seats
 End a `text` line, or the first line of `art`, with `fit COLUMNS ROWS` to have its letters moved out
 of the gaps. Both numbers are whole, from 0 to 40.
@@ -136,6 +156,8 @@ These are proved, for every stand and show that's accepted:
 - Each packet has every color that its card calls for, on the fewest sheets possible.
 - Each line of a card has its step's cue and color, a sheet that has that color, and the right move:
   raise, flip, swap or lower.
+- A seat that shows both colors of a `pair` has that sheet, and no other with either color. Its card
+  says to flip from one to the other, and never to swap.
 - Each usable seat is in exactly one row's bag, which is its own row's. For each kind of sheet, a
   bag's count equals what's in its packets, and the print order equals all the bags together.
 - If a letter or art has a pixel off the edge of the stand, or one that's on top where there's no
@@ -150,7 +172,7 @@ no rushed seat through, and refuses a show only if some seat really is rushed.
 
 The proofs start from the stand and the design as they were read, and stop before the results are
 put into words. So these are only tested:
-- Reading the two files: which seats there are, the limit and the cues' times.
+- Reading the two files: which seats there are, the pairs, the limit and the cues' times.
 - The rest of the limits on size: that a gap after the last seat counts, that the refusal is quick
   and names the right line, and that nothing within them is refused.
 - What stripes, shapes, letters, wipes and waves look like, and which layer is on top. Every
@@ -160,6 +182,8 @@ put into words. So these are only tested:
 - Warnings about stripes and shapes, what each warning says, and that none is needless.
 - Which seat and cues a refusal names.
 - Keeping the kinds of sheet few.
+- The rest of `pair`: which seats get the sheet for just one of its colors, the order in a packet,
+  and how the other colors are paired.
 - All that's printed: the cards and slips in both languages, the totals and packing lists, the
   leader's cues, the list of fitted lines, the previews, and the warnings that go with cards and
   packing lists.
