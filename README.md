@@ -154,36 +154,41 @@ These are proved, for every stand and show that's accepted:
 - Every usable seat has one card, and following it shows the design's color at every cue.
 - Seats share a card exactly if they show the same things, and each step on a card is a change.
 - Each packet has every color that its card calls for, on the fewest sheets possible.
-- Each line of a card has its step's cue and color, a sheet that has that color, and the right move:
-  raise, flip, swap or lower.
+- Each line of a card has the right cue and color, and names a sheet that has that color. It says
+  to flip if the fan is holding that sheet, and to swap if they're holding another. A color can be
+  on two of a packet's sheets, so a card may say to swap where a flip would do.
 - A seat that shows both colors of a `pair` has that sheet, and no other with either color. Its card
   says to flip from one to the other, and never to swap.
-- Each usable seat is in exactly one row's bag, which is its own row's. For each kind of sheet, a
+- Each usable seat's packet is in its own row's bag, and in no other. For each kind of sheet, a
   bag's count equals what's in its packets, and the print order equals all the bags together.
-- If a letter or art has a pixel off the edge of the stand, or one that's on top where there's no
-  usable seat, there's a warning about the line that draws it.
-- A fitted line's letters keep their shapes, and stay within their reach, level, in order and no
-  closer than as written. None moves onto or beside earlier text.
-- No layout that keeps those rules loses fewer spots than the one that's drawn, so fitting never
-  loses more than as written. Both counts of lost spots are exact.
+- A line of `text` or `art` gets a warning if any of it is off the edge of the stand. It also gets one
+  if any of it falls where there's no usable seat, unless a later layer covers that part.
+- The layout that `fit` chooses keeps the letters in shape, within their reach, level, in order and
+  no closer than as written. None moves onto or beside earlier text.
+- No layout that keeps those rules loses fewer spots, so fitting never loses more than as written.
+  Both counts of lost spots are exact. A letter that's hidden by a later layer, or by a background
+  of its own color, doesn't count as lost, so look at the preview.
 
-That no seat changes twice within the limit is checked on every run. The proof is that the check lets
-no rushed seat through, and refuses a show only if some seat really is rushed.
+That no seat changes twice within the limit is checked on every run. It's proved that this check
+refuses a show if any seat would change too fast, and only then.
 
-The proofs start from the stand and the design as they were read, and stop before the results are
-put into words. So these are only tested:
+The proofs take the stand and the design as given, and stop before the results are put into words.
+So these are only tested:
 - Reading the two files: which seats there are, the pairs, the limit and the cues' times.
+- The design itself: what stripes, shapes, letters, wipes and waves look like, where `at` and `center`
+  put things, which layer is on top, and which scene each cue shows. Every character and accent is
+  compared with a specimen, pixel by pixel.
 - The rest of the limits on size: that a gap after the last seat counts, that the refusal is quick
   and names the right line, and that nothing within them is refused.
-- What stripes, shapes, letters, wipes and waves look like, and which layer is on top. Every
-  character and accent is compared with a specimen, pixel by pixel.
-- The rest of fitting: that each `fit` is given its own line's letters and its scene's earlier layers,
-  and which layout wins among those that lose the fewest spots.
-- Warnings about stripes and shapes, what each warning says, and that none is needless.
-- Which seat and cues a refusal names.
-- Keeping the kinds of sheet few.
+- The rest of fitting: that each `fit` works from its own letters, its own reach and its scene's
+  earlier text, that the chosen layout goes into the design with nothing else changed, and which
+  layout wins among those that lose the fewest spots.
+- The rest of the warnings: those about stripes and shapes, that each damaged letter of a line gets
+  its own, what each says, and that none is needless.
 - The rest of `pair`: which seats get the sheet for just one of its colors, the order in a packet,
   and how the other colors are paired.
+- Which seat and cues are named when a show is too fast.
+- Keeping the kinds of sheet few.
 - All that's printed: the cards and slips in both languages, the totals and packing lists, the
   leader's cues, the list of fitted lines, the previews, and the warnings that go with cards and
   packing lists.
