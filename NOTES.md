@@ -1,10 +1,7 @@
 # Notes
 
 ## Open questions
-- **May a `pair` make a fan carry an extra sheet?** Its ticket says that a seat which shows either
-  color gets the pair's sheet, and doesn't mention rule 6. With `pair verde branco`, a seat that shows
-  only verde and azul would then carry two sheets where one will do. For now rule 6 wins at just such
-  seats, so that one gets `verde/azul`. If the pair should win, rule 6 has to change.
+None.
 
 ## Rules that must always hold
 1. If we all follow our cards, every usable seat shows the designed color at every cue.
@@ -31,6 +28,10 @@
 - `row 20-11` is one row of that name.
 - A card has no limit on its length.
 - Nobody needs output of several gigabytes, so output is held in memory until it's complete.
+- A `pair` never makes a fan carry an extra sheet.
+- A shape is judged as a whole, so one side of a frame can fall in an aisle with no warning. So can a
+  stripe that lies past the ends of the rows.
+- Exit code 3 is for standard output alone.
 
 ## Other rules
 - A number over 2,147,483,647 gets a limit's refusal if it takes the file past that limit. Otherwise

@@ -37,8 +37,14 @@ longer than a page may not print whole.
 
     mosaic: final.show:37: warning: in Campeão, C (character 3 of "É CAMPEÃO!") loses 20 of 52 spots (20 in an aisle), from row 21 column 27
 
+Two kinds of loss get no warning, so look at the preview:
+- A shape is judged as a whole, and gets a warning if it loses half or more. So one side of a frame
+  can fall in an aisle with no warning.
+- Stripes end where the seats do, so a stripe that lies past the ends of the rows gets none either.
+
 The exit code is 0 even with warnings, 1 for a mistake in a file or a show that's too fast, 2 for a
-wrong command line or an unreadable file, and 3 if output was lost.
+wrong command line or an unreadable file, and 3 if standard output was lost. A warning that can't be
+written to standard error doesn't change it.
 
 ## The stand file
 Rows go from the top, and seats from the left, as seen from the pitch. In both files, `//` starts a

@@ -38,6 +38,13 @@ test "stripes are lost on a walkway, but not beyond a short row" {
   ) == ["in S, stripe 2 loses 4 of 4 spots (4 in an aisle), from row W column 1"]
 }
 
+test "a frame may lose a whole side, and a flag a stripe that's past the ends of the rows" {
+  frame = "fill verde\nbox 12 5 branco at 3 1\nbox 8 3 verde at 5 2"
+  expect warnings_for(frame, "rows 5-1 seats 2 aisle 2 seats 12").is_empty()
+  expect warnings_for("stripes vertical 4 verde branco amarelo", "rows 2-1 gap 4 seats 8")
+    .is_empty()
+}
+
 test "what runs off the edge is reported, even if it's only an accent" {
   expect warnings_for("text É verde at 1 1", split_stand)
     == [`in S, É (character 1 of "É") runs off the edge of the stand`]
