@@ -1,27 +1,7 @@
 // Most of these tests run the real main on a simulated machine.
-import server/scenarios { CommandResult, run_command, write_file }
-import ./main as program
-import ./samples { mistake_in, output_of, show_of }
+import server/scenarios { CommandResult, run_command }
+import ./samples { mistake_in, output_of, show_of, with_files }
 import ./script { Mistake }
-
-// A test's own lines start at 7.
-const heading = """
-  show Teste
-  limit 1s
-  color V verde #009c3b
-  color A amarelo #ffdf00
-  color Z azul #1b3fa0
-  color B branco #ffffff
-
-  """
-
-fn with_files(layout: Str, statements: Str, body: fn()) {
-  scenarios.run(program.main, autostart: false, () => {
-    write_file("a.stand", "stand Norte\n{layout}\n")
-    write_file("a.show", heading + statements)
-    body()
-  })
-}
 
 // A scene for each of these colors, which fills the stand with it.
 fn fills(colors: Str) -> Text {

@@ -1,6 +1,7 @@
 // Helpers that several modules' tests share.
-import server/scenarios { CommandResult, run_command }
+import server/scenarios { CommandResult, run_command, write_file }
 import ./figures { Stamp }
+import ./main as program
 import ./script { Mistake }
 import ./show { Show }
 import ./show_file
@@ -50,6 +51,26 @@ pub fn stamps_of(layers: Str) -> List<Stamp> {
 pub fn mistake_in(scenes: Str) -> Mistake? {
   _ = show_of(scenes, 10, 10) catch e { return e }
   none
+}
+
+const four_colors = """
+  show Teste
+  limit 1s
+  color V verde #009c3b
+  color A amarelo #ffdf00
+  color Z azul #1b3fa0
+  color B branco #ffffff
+
+  """
+
+// Runs `body` on a simulated machine that has a.stand and a.show. The layout starts at line 2 of
+// the one, and the statements at line 7 of the other.
+pub fn with_files(layout: Str, statements: Str, body: fn()) {
+  scenarios.run(program.main, autostart: false, () => {
+    write_file("a.stand", "stand Norte\n{layout}\n")
+    write_file("a.show", four_colors + statements)
+    body()
+  })
 }
 
 // What a command prints, which has to succeed with just this on standard error.
