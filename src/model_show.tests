@@ -4,7 +4,7 @@ import ./model_fitting { fit }
 import ./model_pairs { Couple }
 import ./model_picture { Drawing, Mark, Paint, picture }
 import ./model_stand { Fan, Small, Venue }
-import ./model_warnings { problems }
+import ./model_warnings { hiding, problems }
 
 pub type Tenths = Int where 1 <= it <= 900
 pub type Way = right | left | down | up | outward
@@ -75,9 +75,11 @@ fn Model.add_cue(edit self, label: Str, length: Int, paints: [Paint]) {
 fn Model.add_picture(edit self, drawings: [Drawing]) -> List<Paint> {
   @script += "scene {@scene}\n"
   var marks = List<Mark>(), lines = List<Int>(), lettering = List<Mark>()
+  var written = List<Mark>()
   for drawing in drawings {
     line = @script.count("\n") + 1
     var drawn = drawing.marks(@venue)
+    written += drawn.filter(mark => mark.label != " ")
     if drawing is :art(_, _, _, some(reach)) | :text(_, _, _, _, some(reach)) {
       fitted = fit(drawn, reach, lettering, @venue)
       @fits.push("line {line}: {fitted.report}")
@@ -85,13 +87,17 @@ fn Model.add_picture(edit self, drawings: [Drawing]) -> List<Paint> {
     }
 
     if drawing is :text(_, _, _, _, _) { lettering += drawn }
-    marks += drawn
+    marks += drawn.filter(mark => mark.label != " ")
     lines.grow_to(marks.size, line)
     @script += drawing.source()
   }
 
   for index, mark in marks {
-    for problem in problems(mark, marks[index + 1..], @venue) {
+    earlier = marks[..lines.count(line => line < lines[index])]
+    later = marks.last_items(lines.count(line => line > lines[index]))
+    var found = problems(mark, marks[index + 1..], @venue)
+    if hiding(written[index], mark, earlier, later, @venue) is some(problem) { found.push(problem) }
+    for problem in found {
       @warnings.push("line {lines[index]}: in {@scene}, {problem}")
     }
   }

@@ -1,6 +1,6 @@
 // The warnings that NOTES.md calls for, worked out from the model's marks. It calls none of the
 // program's code.
-import ./model_picture { Mark }
+import ./model_picture { Mark, Paint }
 import ./model_stand { Venue }
 
 table Reason   | words: Str {
@@ -61,4 +61,22 @@ pub fn problems(mark: Mark, above: [Mark], venue: Venue) -> List<Text> {
       + "from row {venue.rows[row].name} column {column + 1}"
   )
   found
+}
+
+// What's wrong with a letter or art that has gone from `written` to `fitted`, if anything. The
+// other marks are those of the lines before and after its own.
+pub fn hiding(written: Mark, fitted: Mark, earlier: [Mark], later: [Mark], venue: Venue) -> Text? {
+  var ground = Map<(Int, Int), Paint>()
+  for mark in earlier {
+    for spot, paint in mark.spots { ground[spot] = paint }
+  }
+
+  counts = [written, fitted].map(mark => mark.spots.count(((x, y), paint) => {
+    is_inside(venue, x, y)
+      and (ground.get((x, y)) == paint or later.any(other => other.spots.has((x, y))))
+  }))
+
+  (was, now) = (counts[0], counts[1])
+  if now <= was { return none }
+  "{fitted.name} has {now.with_noun("spot", "spots")} hidden after fitting (was {was.with_commas()})"
 }

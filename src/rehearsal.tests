@@ -151,6 +151,20 @@ test "a rehearsal with fitted lines close together" (
   })
 }
 
+// Nor do they often have one among other layers, in the colors of which it can get lost.
+test "a rehearsal with a fitted line between other layers" (
+  ground: Paints,
+  under: Drawing,
+  fitted: Caption,
+  paint: Paint,
+  over: Drawing,
+) with scenarios {
+  act = still([:stripes(:vertical, 2, ground), under, fitted.drawing(paint), over])
+  scenarios.run(program.main, autostart: false, () => {
+    rehearse(Model(Venue(every_kind_of_row), [act]), 600)
+  })
+}
+
 // The stripes cross, so that seats show many different sets of colors.
 test "a rehearsal with pairs" (paired: [Paint; 6], stripes: [Paints; 3], wave: Paint)
     with scenarios {
@@ -265,6 +279,10 @@ fn as_warnings(checked: Str) -> Text {
 
 fn unindented(line: Str) -> Text { line.trim_prefix("  ") }
 
+fn line_of(warning: Str) -> Int { number(warning.cut(':').0.trim_prefix("line ")) }
+
+fn is_about_hiding(warning: Str) -> Bool { warning.contains(" hidden after fitting ") }
+
 // The organizers get just the warnings and the moves that are due, and the leader the cues that the
 // fans expect.
 fn check_overview(printed: Str, model: Model, cards: Int) {
@@ -275,7 +293,10 @@ fn check_overview(printed: Str, model: Model, cards: Int) {
   warnings = blocks[1][1..]
   expect blocks[1][0] == "WARNINGS: {warnings.size}"
   expect warnings.sorted() == model.warnings.sorted()
-  expect warnings.map(warning => number(warning.cut(':').0.trim_prefix("line "))).is_sorted()
+
+  // Those about hidden spots come last on their line, in the letters' order.
+  expect warnings.map(warning => (line_of(warning), is_about_hiding(warning))).is_sorted()
+  expect warnings.filter(is_about_hiding) == model.warnings.filter(is_about_hiding)
 
   var next = 2
   if not model.fits.is_empty() {
