@@ -20,6 +20,7 @@ None.
     move onto or beside earlier text.
 12. If I show both colors of a `pair`, I have them on one sheet, and I'm never told to swap from one
     to the other.
+13. If fitting hides more of a letter than was hidden as written, we're told.
 
 ## Decided by the owner
 - A show that's too fast is refused. Raising, flipping, swapping and lowering all count as changes.

@@ -12,7 +12,7 @@ day, a leader calls the numbered cues, and each fan acts only on the cues that t
 
 | Command | What it prints |
 |-|-|
-| `check` | Warnings about details that fall into gaps, what `fit` moved, and the leader's list of cues. Start here. |
+| `check` | Warnings about details that fall into gaps or that `fit` hides, what it moved, and the leader's list of cues. Start here. |
 | `preview` | The stand at each cue, drawn by following the cards, in letters or with `--svg` in color. |
 | `packing` | How many of each sheet to print, and a packing list for each row. |
 | `cards` | Each different card, with the seats that share it. `--html` makes a page to cut up, with a slip for each seat, and `--lang pt` words the cards in Portuguese. |
@@ -141,6 +141,13 @@ warnings, with plus for down or right. On the example's stand, the line above gi
     FITTED: 1
       line 6: rows 0, columns G -2 A -2 L -2 O -2 D +2 O +2 I +2 D +2 O +2, spots lost 0 (was 56)
 
+Fitting can move a letter to where it can't be made out. A spot is hidden if a later line of its scene
+draws there, even with `down`, or if the earlier lines already give it that color. It needn't have a
+seat, but spots off the stand's edge don't count. Other lines are taken where they finally stand. Each
+letter or art that has more hidden spots than as written gets a warning, after its line's others:
+
+    line 10: in Um, I (character 1 of "I") has 11 spots hidden after fitting (was 2)
+
 ## Limits
 | At most | Counting |
 |-|-|
@@ -173,7 +180,7 @@ These are proved, for every stand and show that's accepted:
   no closer than as written. None moves onto or beside earlier text.
 - No layout that keeps those rules loses fewer spots, so fitting never loses more than as written.
   Both counts of lost spots are exact. A letter that's hidden by a later layer, or by a background
-  of its own color, doesn't count as lost, so look at the preview.
+  of its own color, doesn't count as lost.
 
 That no seat changes twice within the limit is checked on every run. It's proved that this check
 refuses a show if any seat would change too fast, and only then.

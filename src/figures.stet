@@ -138,6 +138,12 @@ pub fn Stamp.color_at(self, spot: Spot) -> Color? {
   try row.get((spot.x - @corner.x).floor_div(@scale))
 }
 
+// A rectangle that has all of its pixels.
+pub fn Stamp.bounds(self) -> Area {
+  width = @pixels.map(row => row.size).max() else 0
+  Area { corner: @corner, extent: Extent { width: width * @scale, height: @pixels.size * @scale } }
+}
+
 // Whether every pixel that isn't transparent is within the grid.
 pub fn Stamp.fits(self, grid: Extent) -> Bool {
   // If it's said to fit, then nothing that it draws is cut off.

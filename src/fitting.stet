@@ -111,8 +111,9 @@ fn place_line(
   for i, letter in letters {
     invariant placed.size == (old placed).size + i and (old placed).is_prefix_of(placed)
 
-    moved = Stamp { ..letter, corner: layout.shift(i).apply(letter.corner) }
-    placed.push(Layer { line, shape: :stamp(moved) })
+    moved = layout.shift(i)
+    fitted = Stamp { ..letter, corner: moved.apply(letter.corner) }
+    placed.push(Layer { line, shape: :stamp(fitted), moved })
   }
 
   Fit {

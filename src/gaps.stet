@@ -1,4 +1,5 @@
-// Finds the details of a design that fall where nobody can hold them up.
+// Finds the details of a design that fall where nobody can hold them up, or that fitting hides.
+import ./hiding
 import ./picture { Layer, Picture, Shape }
 import ./show { Scene, Show }
 import ./stand { Extent, Row, Spot, Stand }
@@ -194,6 +195,17 @@ fn spoiled_details(scene: Scene, seating: Stand) -> List<Warning> {
   found
 }
 
+fn hidden_letters(scene: Scene, grid: Extent) -> List<Warning> {
+  var found = List<Warning>()
+  for layer in 0..scene.picture.layers.size {
+    hidden = hiding.by_fitting(scene.picture, layer, grid) else continue
+    (now, was) = (hidden.now.with_noun("spot", "spots"), hidden.was.with_commas())
+    found.push(Detail { layer }.warning(scene, "has {now} hidden after fitting (was {was})"))
+  }
+
+  found
+}
+
 // In the order of the show file.
 pub fn warnings(design: Show, seating: Stand) -> List<Warning> {
   // If part of a letter lands where nobody can hold it up, the organizers are told.
@@ -206,6 +218,7 @@ pub fn warnings(design: Show, seating: Stand) -> List<Warning> {
   for scene in design.scenes {
     found += overhangs(scene, seating.extent)
     found += spoiled_details(scene, seating)
+    found += hidden_letters(scene, seating.extent)
   }
 
   found.sorted_by(warning => warning.line)

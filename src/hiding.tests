@@ -82,3 +82,52 @@ test "check tells of more hidden spots than as written, and not of as many" with
       """
   })
 }
+
+// The scene's first line is line 8.
+fn expect_hidden(layout: Str, layers: Str, warnings: [Str]) {
+  with_files(layout, "scene Um\n{layers}\nhold 2s\n", () => {
+    found = output_of("check a.stand a.show").lines().filter(line => line.contains(" hidden "))
+    expect found.join("\n") == warnings.map(warning => "  line {warning}").join("\n")
+  })
+}
+
+test "a later line hides a spot whatever it draws, and an earlier one only by its color"
+    with scenarios {
+  art = "art at 6 1 fit 1 0\nB\nend"
+  warning = "in Um, the art has 1 spot hidden after fitting (was 0)"
+  for paint in ["branco", "verde", "down"] {
+    expect_hidden(split_stand, "{art}\nbox 1 1 {paint} at 5 1", ["8: {warning}"])
+  }
+
+  expect_hidden(split_stand, "{art}\nart at 4 1\nV.\nend", [])
+  expect_hidden(split_stand, "box 1 1 branco at 5 1\n{art}", ["9: {warning}"])
+  expect_hidden(split_stand, "box 1 1 branco at 5 1\nfill {each("verde", "down")}\n{art}", [])
+}
+
+test "a hidden spot needn't have a seat, but has to be on the stand" with scenarios {
+  expect_hidden(split_stand, "art at 6 1 fit 1 0\nB\nend\nfill verde", [])
+  expect_hidden(split_stand, "art at 15 1 fit 1 0\nB\nend\nbox 9 1 verde at 14 1", [
+    "8: in Um, the art has 1 spot hidden after fitting (was 0)",
+  ])
+}
+
+test "a letter isn't hidden by its own line, even where it was written" with scenarios {
+  // The first ! ends up where the second was written.
+  layout = "rows 7-1 seats 1 aisle 2 seats 4"
+  expect_hidden(layout, "text !! branco at 2 1 fit 2 0\nbox 1 1 verde at 6 1", [
+    `8: in Um, ! (character 2 of "!!") has 1 spot hidden after fitting (was 0)`,
+  ])
+}
+
+test "other lines are taken where they finally stand" with scenarios {
+  expect_hidden(split_stand, "art at 6 1 fit 1 0\nB\nend\nart at 6 1 fit 1 0\nV\nend", [
+    "8: in Um, the art has 1 spot hidden after fitting (was 0)",
+  ])
+}
+
+test "hidden spots are counted at the largest scale" with scenarios {
+  layers = "fill branco\ntext H branco scale 2147483647 at 3 1 fit 40 0"
+  expect_hidden("rows 50-1 seats 30", layers, [
+    `9: in Um, H (character 1 of "H") has 1,500 spots hidden after fitting (was 1,400)`,
+  ])
+}

@@ -1,6 +1,6 @@
 // A picture is a stack of layers over the stand's whole grid. It knows nothing of aisles, so a
 // design keeps its proportions across them.
-import ./figures { Figure, Stamp }
+import ./figures { Figure, Shift, Stamp }
 import ./palette { Color, Palette }
 import ./script { Count, Line }
 import ./stand { Spot }
@@ -11,8 +11,8 @@ pub data Stripes { slant: Slant, width: Count, paints: List<Color?> } where pain
 
 pub type Shape = fill(Color?) | stripes(Stripes) | figure(Figure) | stamp(Stamp)
 
-// `line` is where the show file draws it.
-pub data Layer { line: Int, shape: Shape }
+// `line` is where the show file draws it, and `moved` is how far `fit` has taken it from there.
+pub data Layer { line: Int, shape: Shape, moved: Shift = Shift { columns: 0, rows: 0 } }
 
 // The layers are in the order in which they're drawn, so the last is on top.
 pub data Picture { layers: List<Layer> = [] }
@@ -24,6 +24,15 @@ pub fn Picture.color_at(self, spot: Spot) -> Color? {
 // The position of the layer that's seen at a spot.
 pub fn Picture.top_layer_at(self, spot: Spot) -> Size? {
   @layers.find_last_where(layer => layer.shape.covers(spot))
+}
+
+// Whether a spot that a layer draws in this color is under a later line, or gets that color from
+// the earlier ones anyway. The other letters of its own line play no part.
+pub fn Picture.hides(self, layer: Size, spot: Spot, color: Color) -> Bool {
+  line = @layers[layer].line
+  top = @layers.find_last_where(other => other.line != line and other.shape.covers(spot))
+    else return false
+  top > layer or @layers[top].shape.color_at(spot) == color
 }
 
 fn Shape.covers(self, spot: Spot) -> Bool {
