@@ -1,6 +1,7 @@
 // Characters that Unicode calls default ignorable. These tests run the real main on a simulated
 // machine.
-import server/scenarios { CommandResult, run_command }
+import server/scenarios { CommandResult, run_command, write_file }
+import ./main as program
 import ./samples { output_of, with_files }
 
 test "direction marks and soft hyphens change nothing, in a word, in quotes or in a comment"
@@ -23,5 +24,118 @@ test "a zero-width space makes no second row or color" with scenarios {
   with_files(layout, "{colors}scene Um\nfill verde\nhold 2s\n", () => {
     expect run_command("packing a.stand a.show")
       == CommandResult { exit_code: 1, stderr: "mosaic: {mistake}\n" }
+  })
+}
+
+// Default_Ignorable_Code_Point, as Unicode lists it.
+const ignorable_ranges: List<(Int, Int)> = [
+  (0xad, 0xad),
+  (0x34f, 0x34f),
+  (0x61c, 0x61c),
+  (0x115f, 0x1160),
+  (0x17b4, 0x17b5),
+  (0x180b, 0x180f),
+  (0x200b, 0x200f),
+  (0x202a, 0x202e),
+  (0x2060, 0x206f),
+  (0x3164, 0x3164),
+  (0xfe00, 0xfe0f),
+  (0xfeff, 0xfeff),
+  (0xffa0, 0xffa0),
+  (0xfff0, 0xfff8),
+  (0x1bca0, 0x1bca3),
+  (0x1d173, 0x1d17a),
+  (0xe0000, 0xe0fff),
+]
+
+fn character(code: Int) -> Char { Char.of(u32(code)) else panic("it isn't a surrogate") }
+
+// Between them these have every place where a stray character could matter: in a line ending, a
+// comment's slashes, a number, an indent, a blank line, and between a letter and its accent.
+const plain_stand = "stand \"Setor Sul\" // topo\r\nrows 9-1 seats 6 aisle 1 seats 6\n\n"
+  + "row Sa\u{303}o seats 4\nunusable row São seats 2-3"
+
+const plain_show = """
+  show Final
+  limit 1.5s\r
+  color V verde #009c3b
+  color B "branco gelo" #ffffff
+  pair verde "branco gelo"
+  scene Um
+    stripes vertical 2 verde down // fundo
+    text "c\u{327}!" "branco gelo" at 3 1 fit 2 1
+    art at 1 1
+      V.
+      BV
+    end
+    hold 2s
+  """
+
+// What's done to the show, to have it refused.
+table Slip      | from: Str | to: Str {
+  no_slip       | "Final"   | "Final"
+  blank_row     | "V.\n"    | "V.\n\n"
+  blank_name    | "Final"   | "\"\""
+  unknown_color | "2 verde" | "2 roxo"
+  too_fast      | "hold 2s" | "hold 1s"
+}
+
+// `at` is a position among the characters, and wraps around.
+data Stray { at: u16, range: u8, offset: u16 }
+
+fn with_strays(text: Str, strays: [Stray]) -> Text {
+  var characters = text.char_list()
+  for stray in strays {
+    (first, last) = ignorable_ranges[stray.range % ignorable_ranges.size]
+    code = first + stray.offset % (last - first + 1)
+    characters.insert(stray.at % (characters.size + 1), character(code))
+  }
+
+  characters.map(each => "{each}").join("")
+}
+
+fn answer(stand: Str, show: Str) -> CommandResult {
+  write_file("stand", stand)
+  write_file("show", show)
+  run_command("plan stand show")
+}
+
+test "adding invisible characters to either file never changes an answer" (
+  slip: Slip,
+  in_stand: List<Stray>,
+  in_show: List<Stray>,
+) with scenarios {
+  show = plain_show.replace(slip.from, slip.to)
+  scenarios.run(program.main, autostart: false, () => {
+    plain = answer(plain_stand, show)
+    expect plain.exit_code == if slip is :no_slip { 0 } else { 1 }
+    expect answer(with_strays(plain_stand, in_stand), with_strays(show, in_show)) == plain
+  })
+}
+
+fn between_all(text: Str, stray: Char) -> Text {
+  "{stray}" + text.char_list().map(each => "{each}{stray}").join("")
+}
+
+test "an invisible character of any kind may stand between every two others" with scenarios {
+  slip = each(Slip.all)
+  show = plain_show.replace(slip.from, slip.to)
+  scenarios.run(program.main, autostart: false, () => {
+    plain = answer(plain_stand, show)
+    for (first, last) in ignorable_ranges {
+      for stray in [character(first), character(last)] {
+        expect answer(between_all(plain_stand, stray), between_all(show, stray)) == plain
+      }
+    }
+  })
+}
+
+test "other control characters are refused, even in a comment" with scenarios {
+  control = each("\u{0}", "\u{1b}", "\r", "\u{7f}", "\u{85}", "\u{2028}", "\u{2029}")
+  with_files("row A seats 2 // a{control}b", "scene Um\nhold 2s\n", () => {
+    expect run_command("check a.stand a.show") == CommandResult {
+      exit_code: 1,
+      stderr: "mosaic: a.stand:2: the line has a control character in it\n",
+    }
   })
 }
