@@ -21,6 +21,7 @@ None.
 12. If I show both colors of a `pair`, I have them on one sheet, and I'm never told to swap from one
     to the other.
 13. If fitting hides more of a letter than was hidden as written, we're told.
+14. Adding invisible characters to either file never changes an answer.
 
 ## Decided by the owner
 - A show that's too fast is refused. Raising, flipping, swapping and lowering all count as changes.
@@ -54,7 +55,7 @@ None.
 - What can't be centered exactly goes half a spot to the left or up, or the other way if it's larger
   than the stand.
 - The rows of a piece of art have to be indented alike, with no blank line between them.
-- `text` skips invisible characters, and any kind of space is a space.
+- In `text`, any kind of space is a space.
 - Accents go above or below the 7 rows that `at` and `center` place.
 - A letter that `fit` moves keeps clear of all the spots of earlier text, even those that are off the
   stand, in an aisle or painted over. The blanks inside and between letters aren't spots.

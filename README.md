@@ -48,7 +48,8 @@ written to standard error doesn't change it.
 
 ## The stand file
 Rows go from the top, and seats from the left, as seen from the pitch. In both files, `//` starts a
-comment, and a name with spaces needs double quotes.
+comment, and a name with spaces needs double quotes. Both are read as if every invisible character,
+which Unicode calls default ignorable, were deleted. Any other control character but a tab is refused.
 
     stand "Setor Sul"
     rows 20-11 seats 30 aisle 2 seats 30         // numbered from 1, and on across the aisle

@@ -61,12 +61,10 @@ fn ink_row(row: Str, color: Color) -> List<Color?> {
   row.bytes.map(pixel => if pixel == '#' { some(color) } else { none })
 }
 
-// Pasted text has characters that don't show, such as the one that makes a heart an emoji, and
-// spaces of several kinds.
+// Pasted text has spaces of several kinds.
 fn as_seen(typed: Str) -> Text? {
   var seen = ""
   for letter in typed.chars {
-    if unicode.is_default_ignorable(letter) { continue }
     seen.push_char(if letter.is_space() { ' ' } else { letter })
   }
 

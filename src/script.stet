@@ -27,7 +27,7 @@ const blank = ascii_set(" \t")
 
 pub fn lines(text: Str) -> Deque<Line> {
   var found = Deque<Line>(), follows_blank = false
-  for index, source in text.trim_prefix("\u{feff}").lines() {
+  for index, source in without_invisible(text).lines() {
     line = split_line(index + 1, unicode.nfc(source), follows_blank)
     if source.is_blank() { follows_blank = true }
     if line.is_done() { continue }
@@ -36,6 +36,17 @@ pub fn lines(text: Str) -> Deque<Line> {
   }
 
   found
+}
+
+// Pasted text has characters that don't show, such as direction marks, a byte-order mark or the one
+// that makes a heart an emoji. They go first, since one can even be inside a line ending.
+fn without_invisible(text: Str) -> Text {
+  var seen = ""
+  for letter in text.chars {
+    if not unicode.is_default_ignorable(letter) { seen.push_char(letter) }
+  }
+
+  seen
 }
 
 fn split_line(number: Int, source: Str, follows_blank: Bool) -> Line {
