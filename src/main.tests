@@ -1,7 +1,7 @@
 // These tests run the real main on a simulated machine.
 import server/scenarios { CommandResult, run_command, write_file }
 import ./handouts { visible }
-import ./samples { output_of }
+import ./samples { output_of, with_files }
 
 const small_stand = """
   stand "Setor Norte"
@@ -186,6 +186,31 @@ test "preview" with scenarios {
       cue 3 at 0:07.5: sheets down
       .. ..
        . .
+
+      """
+  })
+}
+
+test "a range's rows keep their zeros, and its seats don't" with scenarios {
+  layout = """
+    rows 10-08 seats 3
+    rows 002-01 seats 01-02
+    row 1 seats 1
+    unusable row 09 seats 1
+    unusable rows 09-08 seats 3
+    """
+  with_files(layout, "scene Um\nfill verde\nhold 2s\n", () => {
+    expect output_of("cards a.stand a.show") == """
+      CARD 1 (11 seats)
+      row 10: 1-3
+      row 09: 2
+      row 08: 1-2
+      row 002: 1-2
+      row 001: 1-2
+      row 1: 1
+      sheet 1: verde/-
+        cue 1  0:00  raise  verde  sheet 1
+        cue 2  0:02  lower
 
       """
   })

@@ -24,7 +24,8 @@ test "seats keep the stadium's own numbers" {
 }
 
 test "a range's numbers may have leading zeros" {
-  expect sketch("rows 09-010 seats 02-01\nunusable rows 010-09 seats 02") == ["9: x 1", "10: x 1"]
+  expect sketch("rows 09-010 seats 02-01\nunusable rows 010-09 seats 02")
+    == ["009: x 1", "010: x 1"]
 }
 
 test "unusable seats keep their place and their number" {
