@@ -10,7 +10,14 @@ pub type Naming = one_by_one | numbers_up | numbers_down | letters_up | letters_
 pub type Stretches = List<Stretch> where 1 <= it.size <= 8
 
 // Rows that are laid out alike, except that one of them may have a broken seat, by row and column.
-pub data Tier { rows: Small, naming: Naming, stretches: Stretches, broken: (Small, Number)? = none }
+// If they're numbered, zeros make each name at least `digits` long.
+pub data Tier {
+  rows: Small,
+  naming: Naming,
+  stretches: Stretches,
+  broken: (Small, Number)? = none,
+  digits: Small = 1,
+}
 
 pub type Layout = List<Tier> where it.size <= 4
 
@@ -91,7 +98,7 @@ fn Plot.add_space(edit self, word: Str, width: Int) {
 fn row_names(tier: Tier, top: Int) -> List<Text> {
   var names = List.filled_by(tier.rows, i => match tier.naming {
     :one_by_one => "r{top + i}"
-    :numbers_up | :numbers_down => "{top + i + 1}"
+    :numbers_up | :numbers_down => (top + i + 1).zero_pad(tier.digits)
     :letters_up | :letters_down => "{Char(u8(65 + top + i))}"
   })
 

@@ -28,6 +28,32 @@ test "a range's numbers may have leading zeros" {
     == ["009: x 1", "010: x 1"]
 }
 
+test "a range's names are as long as its longest end that starts with 0, in `unusable` too" {
+  (first, last) = (each(1, 9, 10, 101), each(1, 9, 10, 101))
+  (from, to) = ("0".repeat(each(0..3)) + "{first}", "0".repeat(each(0..3)) + "{last}")
+  length = [from, to].filter(end => end.starts_with("0")).map(end => end.size).max() else 1
+  var names = List.filled_by((last - first).abs() + 1, i => (min(first, last) + i).zero_pad(length))
+  if first > last { names.reverse() }
+
+  rows = "rows {from}-{to} seats 3\nunusable rows {to}-{from} seats 1\n"
+    + names.map(name => "unusable row {name} seats 3\n").join("")
+  expect sketch(rows) == names.map(name => "{name}: x 2 x")
+}
+
+test "a row with a zero is another row, and a seat with one is the same seat" {
+  expect sketch("rows 1-2 seats 02\nrows 01-02 seats 2\nunusable rows 01-1 seats 002")
+    == ["1: 1 2", "2: 1 2", "01: 1 x", "02: 1 2"]
+  expect sketch("rows 1-2 seats 2\nunusable rows 01-02 seats 1") fails Mistake {
+    line: 3,
+    message: "there's no row 01 above this line",
+  }
+
+  expect sketch("rows 01-02 seats 2\nunusable row 01 seats 03-04") fails Mistake {
+    line: 3,
+    message: "row 01 has no seat 3",
+  }
+}
+
 test "unusable seats keep their place and their number" {
   expect sketch("rows 1-2 seats 5\nunusable row 1 seats 1 3-4\nunusable rows 1-2 seats 5")
     == ["1: x 2 x x x", "2: 1 2 3 4 x"]
