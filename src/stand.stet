@@ -256,20 +256,21 @@ fn read_seat_numbers(edit line: Line) -> Range {
   line.value("a seat's number, or numbers such as 7-9", word => number_range(word, max_columns))
 }
 
-// The rows that a line is about. A range of letters holds their codes.
-type RowNames = one(Text) | numbers(Range) | letters(Range)
+// The rows that a line is about. Numbers are padded with zeros to `length`, and a range of letters
+// holds their codes.
+type RowNames = one(Text) | numbers(Range, length: Size) | letters(Range)
 
 fn RowNames.size(self) -> Int {
   match self {
     :one(_) => 1
-    :numbers(range) | :letters(range) => range.size()
+    :numbers(range, _) | :letters(range) => range.size()
   }
 }
 
 fn RowNames.at(self, i: Int) -> Text {
   match self {
     :one(name) => name
-    :numbers(range) => range.digits_at(i)
+    :numbers(range, length) => range.digits_at(i).pad_start(length, '0')
     :letters(range) => "{Char(u8(range.at(i)))}"
   }
 }
@@ -278,7 +279,8 @@ fn read_row_range(edit line: Line) -> RowNames {
   line.value("rows such as 20-1 or A-F", word => {
     if not word.has('-') { return none }  // A lone number would look like a count.
     numbers = number_range(word, max_rows) else return letter_range(word)
-    RowNames.numbers(numbers)
+    padded_ends = word.split('-').filter(end => end.starts_with("0"))
+    RowNames.numbers(numbers, padded_ends.map(end => end.size).max() else 0)
   })
 }
 
