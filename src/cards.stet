@@ -17,6 +17,20 @@ pub type Card { pub readonly packet: List<Sheet>, pub readonly steps: List<Step>
   claim every j in 0..@steps.size {
     every i in 0..j { @steps[i].cue < @steps[j].cue }
   }
+  claim swaps_only_if_needed(@steps, @packet)
+
+// A fan only takes another sheet for a color that the one in hand doesn't have.
+pub spec fn swaps_only_if_needed(steps: [Step], packet: [Sheet]) -> Bool {
+  every i in 1..steps.size {
+    if steps[i - 1].face is some(before)
+        and steps[i].face is some(after)
+        and packet.get(before.sheet) is some(in_hand)
+        and color_on(packet, steps[i].face) is some(color)
+        and (in_hand.front == color or in_hand.back == color) {
+      after.sheet == before.sheet
+    }
+  }
+}
 
 pub fn color_on(packet: [Sheet], face: Face?) -> Color? {
   raised = try face

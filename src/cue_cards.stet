@@ -51,6 +51,16 @@ pub fn instructions(card: Card, design: Show) -> List<Instruction> {
       and can_follow(result.get(i - 1), line)
   }
 
+  // Nobody is told to swap to a color that's on the sheet that the line before had them hold.
+  claim every i in 1..result.size {
+    if result[i].action is :swap
+        and result[i - 1].raised is some(held)
+        and card.packet.get(held.sheet - 1) is some(in_hand)
+        and cards.color_on(card.packet, card.steps[i].face) is some(color) {
+      in_hand.front != color and in_hand.back != color
+    }
+  }
+
   // A fan who has a pair on one sheet is told to flip between its colors, and never to swap.
   claim every pair in card.packet {
     every i in 1..result.size {

@@ -44,6 +44,12 @@ pub fn seats_in(row: Str, runs: Str) -> List<Text> {
 
 pub fn single_spaced(line: Str) -> Text { line.words().list().join(" ") }
 
+// The sheet in hand if it has the color, or else the first that does. They're counted from 1.
+fn sheet_for(color: Str, packet: [Text], in_hand: Int?) -> Int {
+  if in_hand is some(held) and packet[held - 1].split('/').has(color) { return held }
+  1 + (packet.find_where(sheet => sheet.split('/').has(color)) else panic("a sheet has the color"))
+}
+
 // Obeys every line of a card's body. `times` has each cue's time, as it should be printed.
 fn follow(card: Int, lines: [Text], tongue: Tongue, times: [Text]) -> Handout {
   var handout = Handout { card, packet: [], shows: List.filled(times.size, "down") }
@@ -64,9 +70,9 @@ fn follow(card: Int, lines: [Text], tongue: Tongue, times: [Text]) -> Handout {
     var color = "down", wanted: Int? = none, action = words[3..].join(" ")
     if words[3..] is [.., name, label, position] {
       expect label == tongue.sheet
-      expect handout.packet[number(position) - 1].split('/').has(name)
       color = name
       wanted = number(position)
+      expect wanted == sheet_for(name, handout.packet, in_hand)
       action = words[3..words.size - 3].join(" ")
     }
 
