@@ -22,6 +22,7 @@ None.
     to the other.
 13. If fitting hides more of a letter than was hidden as written, we're told.
 14. Adding invisible characters to either file never changes an answer.
+15. I'm never told to swap to a color that's on the sheet in my hands.
 
 ## Decided by the owner
 - A show that's too fast is refused. Raising, flipping, swapping and lowering all count as changes.

@@ -30,8 +30,9 @@ day, a leader calls the numbered cues, and each fan acts only on the cues that t
       cue 12  0:40  flip to  amarelo  sheet 1
       cue 16  1:02  lower
 
-A sheet such as `verde/-` is printed on one side. A card can be of any length, and a slip that's
-longer than a page may not print whole.
+A fan flips the sheet in hand if it has the next color. Otherwise the card names the first sheet that
+has it. A sheet such as `verde/-` is printed on one side. A card can be of any length, and a slip
+that's longer than a page may not print whole.
 
 `cards` and `packing` write all of `check`'s warnings to standard error, one to a line:
 
@@ -173,8 +174,8 @@ These are proved, for every stand and show that's accepted:
 - Seats share a card exactly if they show the same things, and each step on a card is a change.
 - Each packet has every color that its card calls for, on the fewest sheets possible.
 - Each line of a card has the right cue and color, and names a sheet that has that color. It says
-  to flip if the fan is holding that sheet, and to swap if they're holding another. A color can be
-  on two of a packet's sheets, so a card may say to swap where a flip would do.
+  to flip if the fan is holding that sheet, and to swap if they're holding another. It never says
+  to swap to a color that's on the sheet in hand.
 - A seat that shows both colors of a `pair` has that sheet, and no other with either color. Its card
   says to flip from one to the other, and never to swap.
 - Each usable seat's packet is in its own row's bag, and in no other. For each kind of sheet, a
@@ -205,6 +206,7 @@ So these are only tested:
   its own, what each says, and that none is needless.
 - The rest of `pair`: which seats get the sheet for just one of its colors, the order in a packet,
   and how the other colors are paired.
+- That a card names the first sheet with a color, when the fan isn't holding one that has it.
 - Which seat and cues are named when a show is too fast.
 - Keeping the kinds of sheet few.
 - All that's printed: the cards and slips in both languages, the totals and packing lists, the

@@ -93,13 +93,19 @@ pub fn colors_in(track: [Color?]) -> List<Color> {
   colors
 }
 
-fn face_of(packet: [Sheet], shown: Color?) -> Face? {
+// A color can be on two of a packet's sheets. The one in hand comes first, since a flip is quicker.
+fn face_of(packet: [Sheet], shown: Color?, holding: Face?) -> Face? {
   proved require if shown is some(color) { sheets.holds(packet, color) }
   claim color_on(packet, result) == shown
   claim (result is none) == (shown is none)
 
   color = try shown
-  sheet = packet.find_where(each => each.has(color)) else panic("the packet holds the color")
+  sheet = if holding is some(face) and packet[face.sheet].has(color) {
+    face.sheet
+  } else {
+    packet.find_where(each => each.has(color)) else panic("the packet holds the color")
+  }
+
   Face { sheet, side: if packet[sheet].front == color { :front } else { :back } }
 }
 
@@ -111,6 +117,7 @@ fn steps_for(track: [Color?], packet: [Sheet]) -> List<Step> {
   claim every cue in 0..track.size { color_on(packet, held(result, cue)) == track[cue] }
   claim every step in result { step.face is none or color_on(packet, step.face) is not none }
   claim lists_only_changes(result, track)
+  claim swaps_only_if_needed(result, packet)
 
   var steps = List<Step>(), showing: Color? = none
   for cue, shown in track {
@@ -120,7 +127,10 @@ fn steps_for(track: [Color?], packet: [Sheet]) -> List<Step> {
     // A new step comes after all the others, so it can't disturb the cues that are done.
     invariant every past in 0..cue { color_on(packet, held(steps, past)) == track[past] }
 
-    if shown != showing { steps.push(Step { cue, face: face_of(packet, shown) }) }
+    if shown != showing {
+      steps.push(Step { cue, face: face_of(packet, shown, steps.last()?.face) })
+    }
+
     showing = shown
   }
 
