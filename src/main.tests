@@ -344,6 +344,14 @@ test "a mistake names its file" with scenarios {
   })
 }
 
+test "a time has no exponent" with scenarios {
+  with_files("row A seats 2", "scene Um\nfill verde\nhold 1e1s\n", () => {
+    stderr =
+      "mosaic: a.show:9: expected a time above zero, such as 3s or 1.5s, but found \"1e1s\"\n"
+    expect run_command("check a.stand a.show") == CommandResult { exit_code: 1, stderr }
+  })
+}
+
 test "a missing file or operand, and help" with scenarios {
   with_tool(() => {
     expect run_command("cards stand x")
