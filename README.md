@@ -90,7 +90,7 @@ A scene draws its picture in layers, and then says how it's shown.
 | `box WIDTH HEIGHT PAINT [at X Y]` | A rectangle. There are also `oval` and `diamond`. |
 | `text WORDS COLOR [scale N] [at X Y] [fit COLUMNS ROWS]` | Capitals 7 rows tall, with Portuguese accents, digits and `!?.,:'-+/#♥★`. |
 | `art [scale N] [at X Y] [fit COLUMNS ROWS]` | Pixel art in the following lines, up to `end`. A pixel is a color's letter, or `.` to see through. |
-| `hold TIME` | Shows the picture for that long. Times are in seconds, to a tenth. |
+| `hold TIME` | Shows the picture for that long. Times are in seconds, to a tenth, with only digits and at most one point before the `s`. |
 | `wipe WAY by N every TIME` | Uncovers the picture over the last one, N seats or rows at each cue. A WAY is `right`, `left`, `down`, `up` or `outward`. |
 | `wave WAY PAINT width N by N every TIME` | Sends a band across the picture. |
 

@@ -80,7 +80,11 @@ fn read_seconds(edit line: Line) -> Interval {
 }
 
 fn parse_seconds(word: Str) -> Interval? {
-  seconds = try Seconds.read(try word.strip_suffix("s"))
+  number = try word.strip_suffix("s")
+
+  // `read` would also take a sign or an exponent.
+  if not number.bytes.all(byte => byte.is_digit() or byte == '.') { return none }
+  seconds = try Seconds.read(number)
   if seconds > 0 { seconds } else { none }
 }
 
