@@ -32,6 +32,11 @@ test "every command refuses a mistyped size, and names its line" with scenarios 
   (layout, showing, refusal) = each(
     ("row A seats 200000000", "hold 2s", "a.stand:2: {too_wide}"),
     ("row A gap 2000000000 seats 1", "hold 2s", "a.stand:2: {too_wide}"),
+    (
+      "row A gap 0 seats 2",
+      "hold 2s",
+      `a.stand:2: expected a width from 1 to 2,000, but found "0"`,
+    ),
     ("rows 1-200000000 seats 1", "hold 2s", "a.stand:2: {too_tall}"),
     ("rows 200-1 seats 4\nrow walkway gap 4", "hold 2s", "a.stand:3: {too_tall}"),
     (
