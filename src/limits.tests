@@ -205,3 +205,32 @@ test "a short range of numbers over 2,147,483,647 is a mistake, but not one of s
   expect mistake_in("rows {range} seats 1")?.message
     == "expected rows such as 20-1 or A-F, but found \"{range}\""
 }
+
+// Between them, these have an `N` at each place whose refusal gives a range.
+const ranged_numbers: List<(Text, Text)> = [
+  ("row A seats 1\nrow B gap N", "hold 2s"),
+  ("row A seats 1\nrows 2-1 aisle N", "hold 2s"),
+  ("row A seats 1", "stripes vertical N verde branco\nhold 2s"),
+  ("row A seats 1", "box N 1 verde\nhold 2s"),
+  ("row A seats 1", "oval 1 N verde\nhold 2s"),
+  ("row A seats 1", "diamond 1 1 verde at N 1\nhold 2s"),
+  ("row A seats 1", "text I verde at 1 N\nhold 2s"),
+  ("row A seats 1", "text I verde scale N\nhold 2s"),
+  ("row A seats 1", "text I verde fit N 0\nhold 2s"),
+  ("row A seats 1", "art fit 0 N\nV\nend\nhold 2s"),
+  ("row A seats 1", "wipe right by N every 1s"),
+  ("row A seats 1", "wave right branco width N by N every 1s"),
+]
+
+test "a refusal never asks for a number that would be refused in its turn" {
+  (layout, showing) = each(ranged_numbers)
+  wrong = each("x", "-1", "1.5")
+  refusal = mistake_in(layout.replace("N", wrong), showing.replace("N", wrong))
+    else panic("it was accepted")
+  [.., "from", least, "to", most, "but", "found", _] =
+    refusal.message.words().list() else panic("the refusal gives a range")
+  for number in [least, most] {
+    digits = number.replace(",", "")
+    expect mistake_in(layout.replace("N", digits), showing.replace("N", digits)) is none
+  }
+}
