@@ -190,7 +190,7 @@ fn read_columns(edit line: Line) -> Map<Int, Int> {
 
     match line.word("seats, aisle or gap") {
       "aisle" | "gap" => {
-        x += line.amount("a width")
+        x += line.value("a width from 1 to {max_columns.with_commas()}", script.parse_amount)
         check_columns(x, line)
       }
       "seats" => {
