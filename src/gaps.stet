@@ -197,10 +197,10 @@ fn spoiled_details(scene: Scene, seating: Stand) -> List<Warning> {
 
 fn hidden_letters(scene: Scene, grid: Extent) -> List<Warning> {
   var found = List<Warning>()
-  for layer in 0..scene.picture.layers.size {
-    hidden = hiding.by_fitting(scene.picture, layer, grid) else continue
+  for hidden in hiding.by_fitting(scene.picture.layers, grid) {
     (now, was) = (hidden.now.with_noun("spot", "spots"), hidden.was.with_commas())
-    found.push(Detail { layer }.warning(scene, "has {now} hidden after fitting (was {was})"))
+    problem = "has {now} hidden after fitting (was {was})"
+    found.push(Detail { layer: hidden.layer }.warning(scene, problem))
   }
 
   found

@@ -26,16 +26,16 @@ pub fn Picture.top_layer_at(self, spot: Spot) -> Size? {
   @layers.find_last_where(layer => layer.shape.covers(spot))
 }
 
-// Whether a spot that a layer draws in this color is under a later line, or gets that color from
-// the earlier ones anyway. The other letters of its own line play no part.
-pub fn Picture.hides(self, layer: Size, spot: Spot, color: Color) -> Bool {
-  line = @layers[layer].line
-  top = @layers.find_last_where(other => other.line != line and other.shape.covers(spot))
-    else return false
-  top > layer or @layers[top].shape.color_at(spot) == color
+// Whether a row is between the shape's top and its bottom.
+pub fn Shape.spans_row(self, y: Int) -> Bool {
+  match self {
+    :fill(_) | :stripes(_) => true
+    :figure(figure) => 0 <= y - figure.area.corner.y < figure.area.extent.height
+    :stamp(stamp) => 0 <= y - stamp.corner.y < stamp.pixels.size * stamp.scale
+  }
 }
 
-fn Shape.covers(self, spot: Spot) -> Bool {
+pub fn Shape.covers(self, spot: Spot) -> Bool {
   match self {
     :fill(_) | :stripes(_) => true
     :figure(figure) => figure.covers(spot)
@@ -43,7 +43,7 @@ fn Shape.covers(self, spot: Spot) -> Bool {
   }
 }
 
-fn Shape.color_at(self, spot: Spot) -> Color? {
+pub fn Shape.color_at(self, spot: Spot) -> Color? {
   match self {
     :fill(paint) => paint
     :stripes(stripes) => stripes.paints[stripes.band_at(spot).floor_mod(stripes.paints.size)]

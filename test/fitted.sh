@@ -30,3 +30,14 @@ fit_ten() {
 # The counts were worked out by a separate solver, which goes one spot at a time.
 fit_ten 23 '24 0 24 0 24 0 24 0 1,635 1,629'  # Close together, and the last two run off the stand.
 fit_ten 0 '24 0 24 0 84 84 84 84 84 84'       # On top of each other.
+
+# Fitted art covers the stand, over 20,000 boxes, and its hidden spots are counted in both places.
+{
+  printf 'show Final\nlimit 2s\ncolor B branco #ffffff\nscene Caixas\n'
+  seq 0 19999 | awk '{ print "box 1 1 branco at " 1 + $1 % 200, 1 + int($1 / 200) }'
+  printf 'art scale 1000 at 3 3 fit 4 4\nB\nend\nhold 5s\n'
+} > show
+
+timeout 10 "$PROGRAM" check stand show > out
+check 'hidden spots' '  line 20005: in Caixas, the art has 20,000 spots hidden after fitting (was 19,404)' \
+  "$(grep hidden out)"
