@@ -187,13 +187,15 @@ These are proved, for every stand and show that's accepted:
 - No layout that keeps those rules loses fewer spots, so fitting never loses more than as written.
   Both counts of lost spots are exact. A letter that's hidden by a later layer, or by a background
   of its own color, doesn't count as lost.
+- A line gets a warning if one of its letters, or its art, has more hidden spots than as written.
 
 That no seat changes twice within the limit is checked on every run. It's proved that this check
 refuses a show if any seat would change too fast, and only then.
 
 The proofs take the stand and the design as given, and stop before the results are put into words.
 So these are only tested:
-- Reading the two files: which seats there are, the pairs, the limit and the cues' times.
+- Reading the two files: which seats there are, the rows' names, the pairs, the limit and the cues'
+  times, and that invisible characters change nothing.
 - The design itself: what stripes, shapes, letters, wipes and waves look like, where `at` and `center`
   put things, which layer is on top, and which scene each cue shows. Every character and accent is
   compared with a specimen, pixel by pixel.
@@ -202,8 +204,8 @@ So these are only tested:
 - The rest of fitting: that each `fit` works from its own letters, its own reach and its scene's
   earlier text, that the chosen layout goes into the design with nothing else changed, and which
   layout wins among those that lose the fewest spots.
-- The rest of the warnings: those about stripes and shapes, that each damaged letter of a line gets
-  its own, what each says, and that none is needless.
+- The rest of the warnings: those about stripes and shapes, that each damaged or hidden letter of a
+  line gets its own, what each says, their order, and that none is needless.
 - The rest of `pair`: which seats get the sheet for just one of its colors, the order in a packet,
   and how the other colors are paired.
 - That a card names the first sheet with a color, when the fan isn't holding one that has it.

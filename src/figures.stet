@@ -117,6 +117,11 @@ pub spec fn Stamp.draws_at(self, x: Int, y: Int) -> Bool {
     and row.get((x - @corner.x).floor_div(@scale)) is some(some(_))
 }
 
+pub spec fn Stamp.pixel_at(self, x: Int, y: Int) -> Color? {
+  row = try @pixels.get((y - @corner.y).floor_div(@scale))
+  try row.get((x - @corner.x).floor_div(@scale))
+}
+
 // How many of its pixels aren't transparent.
 pub spec fn Stamp.ink(self) -> Int { @pixels.sum(row => row.count(pixel => pixel is not none)) }
 
@@ -133,6 +138,7 @@ pub spec fn Stamp.is_made_of(self, blocks: [Area]) -> Bool {
 
 pub fn Stamp.color_at(self, spot: Spot) -> Color? {
   claim (result is not none) == @draws(spot)
+  claim result == @pixel_at(spot.x, spot.y)
 
   row = try @pixels.get((spot.y - @corner.y).floor_div(@scale))
   try row.get((spot.x - @corner.x).floor_div(@scale))
@@ -140,6 +146,10 @@ pub fn Stamp.color_at(self, spot: Spot) -> Color? {
 
 // A rectangle that has all of its pixels.
 pub fn Stamp.bounds(self) -> Area {
+  claim every p: Point {
+    if @draws_at(p.x, p.y) { result.covers(p.x, p.y) }
+  }
+
   width = @pixels.map(row => row.size).max() else 0
   Area { corner: @corner, extent: Extent { width: width * @scale, height: @pixels.size * @scale } }
 }

@@ -130,6 +130,8 @@ spec fn is_drawn(layer: Layer, letter: Stamp, columns: Int, rows: Int) -> Bool {
     and moved.corner.x == letter.corner.x + columns
     and moved.corner.y == letter.corner.y + rows
     and Stamp { ..moved, corner: letter.corner } == letter
+    and layer.moved.columns == columns
+    and layer.moved.rows == rows
 }
 
 fn count_lost(letters: [Stamp], layout: Layout, fans: Crowd) -> i128 {

@@ -159,6 +159,13 @@ spec fn mentions_losses(found: [Warning], drawing: Picture, seating: Stand) -> B
   }
 }
 
+// And each that fitting has hidden more of.
+spec fn mentions_hidden(found: [Warning], layers: [Layer], grid: Extent) -> Bool {
+  every layer, drawn in layers {
+    if hiding.is_hidden_more(layers, layer, grid) { mentions(found, drawn.line) }
+  }
+}
+
 fn overhangs(scene: Scene, grid: Extent) -> List<Warning> {
   claim mentions_overhangs(result, scene.picture.layers, grid)
 
@@ -196,6 +203,8 @@ fn spoiled_details(scene: Scene, seating: Stand) -> List<Warning> {
 }
 
 fn hidden_letters(scene: Scene, grid: Extent) -> List<Warning> {
+  claim mentions_hidden(result, scene.picture.layers, grid)
+
   var found = List<Warning>()
   for hidden in hiding.by_fitting(scene.picture.layers, grid) {
     (now, was) = (hidden.now.with_noun("spot", "spots"), hidden.was.with_commas())
@@ -212,6 +221,11 @@ pub fn warnings(design: Show, seating: Stand) -> List<Warning> {
   claim every scene in design.scenes {
     mentions_overhangs(result, scene.picture.layers, seating.extent)
       and mentions_losses(result, scene.picture, seating)
+  }
+
+  // If fitting hides more of a letter than was hidden as written, they're told too.
+  claim every scene in design.scenes {
+    mentions_hidden(result, scene.picture.layers, seating.extent)
   }
 
   var found = List<Warning>()

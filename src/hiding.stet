@@ -1,5 +1,5 @@
 // Counts the spots of a letter or art that the other lines of its scene hide.
-import ./figures { Area, Shift, Stamp }
+import ./figures { Area, Point, Shift, Stamp }
 import ./palette { Color }
 import ./picture { Layer }
 import ./stand { Extent, Spot }
@@ -9,8 +9,90 @@ pub data Hidden { layer: Size, now: Int, was: Int }
 
 const unmoved = Shift { columns: 0, rows: 0 }
 
+spec fn other_line_draws(layers: [Layer], at: Int, line: Int, spot: Spot) -> Bool {
+  layers.get(at) is some(other)
+    and other.line != line
+    and other.shape.covers(spot) returns _
+    and other.shape.covers(spot)
+}
+
+// A later line draws at the spot, or the earlier lines already give it this color.
+spec fn hides(layers: [Layer], layer: Int, spot: Spot, color: Color) -> Bool {
+  opaque
+  own = layers.get(layer) else return false
+  (any later in layer + 1..layers.size { other_line_draws(layers, later, own.line, spot) })
+    or any earlier in 0..layer {
+      other_line_draws(layers, earlier, own.line, spot)
+        and layers[earlier].shape.color_at(spot) returns _
+        and layers[earlier].shape.color_at(spot) == color
+        and every at in earlier + 1..layer { not other_line_draws(layers, at, own.line, spot) }
+    }
+}
+
+spec fn is_hidden_at(
+  x: Int,
+  y: Int,
+  stamp: Stamp,
+  undone: Shift,
+  layer: Int,
+  layers: [Layer],
+) -> Bool {
+  0 <= x <= Int.max_value()
+    and 0 <= y <= Int.max_value()
+    and stamp.pixel_at(x + undone.columns, y + undone.rows) is some(color)
+    and hides(layers, layer, Spot { x, y }, color)
+}
+
+spec fn hidden_in_row(
+  y: Int,
+  width: Int,
+  stamp: Stamp,
+  undone: Shift,
+  layer: Int,
+  layers: [Layer],
+) -> Int {
+  range_list(0, width).count(x => is_hidden_at(x, y, stamp, undone, layer, layers))
+}
+
+spec fn hidden_spots(
+  stamp: Stamp,
+  undone: Shift,
+  layer: Int,
+  layers: [Layer],
+  grid: Extent,
+) -> Int {
+  range_list(0, grid.height).sum(y => hidden_in_row(y, grid.width, stamp, undone, layer, layers))
+}
+
+// The layer is a letter or art that has more hidden spots than it had as written.
+pub spec fn is_hidden_more(layers: [Layer], layer: Int, grid: Extent) -> Bool {
+  layers.get(layer) is some(drawn)
+    and drawn.shape is :stamp(stamp)
+    and hidden_spots(stamp, unmoved, layer, layers, grid)
+      > hidden_spots(stamp, drawn.moved, layer, layers, grid)
+}
+
+spec fn is_index(in_row: [Size], layers: [Layer], y: Int) -> Bool {
+  (every j in 0..in_row.size {
+    in_row[j] < layers.size and every i in 0..j { in_row[i] < in_row[j] }
+  })
+    and every at, drawn in layers {
+      if drawn.shape.spans_row(y) { in_row.has(at) }
+    }
+}
+
 // The letters and art that fitting has hidden more of, in the order in which they're drawn.
 pub fn by_fitting(layers: [Layer], grid: Extent) -> List<Hidden> {
+  claim every layer, drawn in layers {
+    if drawn.shape is :stamp(stamp) {
+      now = hidden_spots(stamp, unmoved, layer, layers, grid)
+      was = hidden_spots(stamp, drawn.moved, layer, layers, grid)
+      if now > was {
+        any each in result { each.layer == layer and each.now == now and each.was == was }
+      }
+    }
+  }
+
   var found = List<Hidden>()
   if layers.all(drawn => drawn.moved == unmoved) { return found }
   by_row = List.filled_by(grid.height, y => layers_in_row(layers, y))
@@ -28,6 +110,8 @@ pub fn by_fitting(layers: [Layer], grid: Extent) -> List<Hidden> {
 
 // The positions of the layers that may draw in a row. A scene can have thousands of others.
 fn layers_in_row(layers: [Layer], y: Int) -> List<Size> {
+  claim is_index(result, layers, y)
+
   var positions = List<Size>()
   for at, drawn in layers {
     if drawn.shape.spans_row(y) { positions.push(at) }
@@ -46,16 +130,56 @@ fn count_hidden(
   by_row: [List<Size>],
   grid: Extent,
 ) -> Int {
+  proved require layer < layers.size and by_row.size == max(grid.height, 0)
+  proved require every y, in_row in by_row { is_index(in_row, layers, y) }
+  claim result == hidden_spots(stamp, undone, layer, layers, grid)
+
   Area { corner, extent } = stamp.bounds()
   (left, top) = (corner.x - undone.columns, corner.y - undone.rows)
+  prove every p: Point {
+    if is_hidden_at(p.x, p.y, stamp, undone, layer, layers) {
+      left <= p.x < left + extent.width and top <= p.y < top + extent.height
+    }
+  } by {
+    prove stamp.draws_at(p.x + undone.columns, p.y + undone.rows)
+    q = Point { x: p.x + undone.columns, y: p.y + undone.rows }
+    prove stamp.draws_at(q.x, q.y)
+  }
+
   var count = 0
   for y in max(top, 0)..min(top + extent.height, grid.height) {
+    invariant count
+      == range_list(0, y).sum(done => hidden_in_row(done, grid.width, stamp, undone, layer, layers))
+
+    spec above = count
     for x in max(left, 0)..min(left + extent.width, grid.width) {
+      invariant count == above + hidden_in_row(y, x, stamp, undone, layer, layers)
+
       spot = Spot { x, y }
       if stamp.color_at(undone.apply(spot)) is some(color)
           and is_hidden(spot, color, layer, layers, by_row[y]) {
         count += 1
       }
+    }
+
+    spec end = max(max(left, 0), min(left + extent.width, grid.width))
+    prove count == above + hidden_in_row(y, end, stamp, undone, layer, layers)
+    prove hidden_in_row(y, end, stamp, undone, layer, layers)
+        == hidden_in_row(y, grid.width, stamp, undone, layer, layers) by {
+      if end <= grid.width {
+        same_in_row(y, end, grid.width, stamp, undone, layer, layers)
+      } else {
+        same_in_row(y, 0, end, stamp, undone, layer, layers)
+        same_in_row(y, 0, grid.width, stamp, undone, layer, layers)
+      }
+    }
+
+    prove count == above + hidden_in_row(y, grid.width, stamp, undone, layer, layers)
+  }
+
+  prove every y in 0..grid.height {
+    if not (top <= y < top + extent.height) {
+      hidden_in_row(y, grid.width, stamp, undone, layer, layers) == 0
     }
   }
 
@@ -64,8 +188,30 @@ fn count_hidden(
 
 // The other letters of the layer's own line play no part.
 fn is_hidden(spot: Spot, color: Color, layer: Size, layers: [Layer], in_row: [Size]) -> Bool {
+  proved require layer < layers.size and is_index(in_row, layers, spot.y)
+  claim result == hides(layers, layer, spot, color)
+
   line = layers[layer].line
   top = in_row.last_where(at => layers[at].line != line and layers[at].shape.covers(spot))
     else return false
   top > layer or layers[top].shape.color_at(spot) == color
+}
+
+proof fn same_in_row(
+  y: Int,
+  a: Int,
+  b: Int,
+  stamp: Stamp,
+  undone: Shift,
+  layer: Int,
+  layers: [Layer],
+) {
+  require every x in min(a, b)..max(a, b) { not is_hidden_at(x, y, stamp, undone, layer, layers) }
+  claim hidden_in_row(y, a, stamp, undone, layer, layers)
+    == hidden_in_row(y, b, stamp, undone, layer, layers)
+  decreases max(a, b) - min(a, b)
+
+  if a != b {
+    same_in_row(y, min(a, b), max(a, b) - 1, stamp, undone, layer, layers)
+  }
 }
