@@ -120,10 +120,6 @@ pub proof fn blocks_touch_as_spots_do(
   require letter.is_made_of(blocks), other.is_made_of(obstacles)
   claim any_meet(blocks, shift, obstacles) == comes_near(letter, shift, other)
 
-  prove every p: Point {
-    other.draws_at(p.x, p.y) == any block in obstacles { block.covers(p.x, p.y) }
-  }
-
   prove every obstacle in obstacles {
     every block in blocks {
       if meet(block, shift, obstacle) { comes_near(letter, shift, other) }
@@ -131,7 +127,6 @@ pub proof fn blocks_touch_as_spots_do(
   } by {
     a = nearest(block, obstacle.corner.x - shift.columns, obstacle.corner.y - shift.rows)
     b = nearest(obstacle, a.x + shift.columns, a.y + shift.rows)
-    prove block.covers(a.x, a.y) and obstacle.covers(b.x, b.y)
 
     // Where two blocks meet, their nearest spots touch.
     prove letter.draws_at(a.x, a.y) and other.draws_at(b.x, b.y) and are_near(a, shift, b)

@@ -195,6 +195,8 @@ pub fn Stamp.blocks(self) -> List<Area> {
       }
 
       corner = Spot { x: @corner.x + x * @scale, y: @corner.y + y * @scale }
+
+      // The square has just the spots that this pixel stands for.
       prove every p: Point {
         Area { corner, extent }.covers(p.x, p.y)
           == ((p.y - @corner.y).floor_div(@scale) == y and (p.x - @corner.x).floor_div(@scale) == x)

@@ -1,4 +1,6 @@
 // Counts the spots of a letter or art that the other lines of its scene hide.
+part hiding_proofs
+
 import ./figures { Area, Point, Shift, Stamp }
 import ./palette { Color }
 import ./picture { Layer }
@@ -8,78 +10,6 @@ import ./stand { Extent, Spot }
 pub data Hidden { layer: Size, now: Int, was: Int }
 
 const unmoved = Shift { columns: 0, rows: 0 }
-
-spec fn other_line_draws(layers: [Layer], at: Int, line: Int, spot: Spot) -> Bool {
-  layers.get(at) is some(other)
-    and other.line != line
-    and other.shape.covers(spot) returns _
-    and other.shape.covers(spot)
-}
-
-// A later line draws at the spot, or the earlier lines already give it this color.
-spec fn hides(layers: [Layer], layer: Int, spot: Spot, color: Color) -> Bool {
-  opaque
-  own = layers.get(layer) else return false
-  (any later in layer + 1..layers.size { other_line_draws(layers, later, own.line, spot) })
-    or any earlier in 0..layer {
-      other_line_draws(layers, earlier, own.line, spot)
-        and layers[earlier].shape.color_at(spot) returns _
-        and layers[earlier].shape.color_at(spot) == color
-        and every at in earlier + 1..layer { not other_line_draws(layers, at, own.line, spot) }
-    }
-}
-
-spec fn is_hidden_at(
-  x: Int,
-  y: Int,
-  stamp: Stamp,
-  undone: Shift,
-  layer: Int,
-  layers: [Layer],
-) -> Bool {
-  0 <= x <= Int.max_value()
-    and 0 <= y <= Int.max_value()
-    and stamp.pixel_at(x + undone.columns, y + undone.rows) is some(color)
-    and hides(layers, layer, Spot { x, y }, color)
-}
-
-spec fn hidden_in_row(
-  y: Int,
-  width: Int,
-  stamp: Stamp,
-  undone: Shift,
-  layer: Int,
-  layers: [Layer],
-) -> Int {
-  range_list(0, width).count(x => is_hidden_at(x, y, stamp, undone, layer, layers))
-}
-
-spec fn hidden_spots(
-  stamp: Stamp,
-  undone: Shift,
-  layer: Int,
-  layers: [Layer],
-  grid: Extent,
-) -> Int {
-  range_list(0, grid.height).sum(y => hidden_in_row(y, grid.width, stamp, undone, layer, layers))
-}
-
-// The layer is a letter or art that has more hidden spots than it had as written.
-pub spec fn is_hidden_more(layers: [Layer], layer: Int, grid: Extent) -> Bool {
-  layers.get(layer) is some(drawn)
-    and drawn.shape is :stamp(stamp)
-    and hidden_spots(stamp, unmoved, layer, layers, grid)
-      > hidden_spots(stamp, drawn.moved, layer, layers, grid)
-}
-
-spec fn is_index(in_row: [Size], layers: [Layer], y: Int) -> Bool {
-  (every j in 0..in_row.size {
-    in_row[j] < layers.size and every i in 0..j { in_row[i] < in_row[j] }
-  })
-    and every at, drawn in layers {
-      if drawn.shape.spans_row(y) { in_row.has(at) }
-    }
-}
 
 // The letters and art that fitting has hidden more of, in the order in which they're drawn.
 pub fn by_fitting(layers: [Layer], grid: Extent) -> List<Hidden> {
@@ -136,12 +66,13 @@ fn count_hidden(
 
   Area { corner, extent } = stamp.bounds()
   (left, top) = (corner.x - undone.columns, corner.y - undone.rows)
+
+  // So the spots that aren't visited add nothing.
   prove every p: Point {
     if is_hidden_at(p.x, p.y, stamp, undone, layer, layers) {
       left <= p.x < left + extent.width and top <= p.y < top + extent.height
     }
   } by {
-    prove stamp.draws_at(p.x + undone.columns, p.y + undone.rows)
     q = Point { x: p.x + undone.columns, y: p.y + undone.rows }
     prove stamp.draws_at(q.x, q.y)
   }
@@ -163,7 +94,6 @@ fn count_hidden(
     }
 
     spec end = max(max(left, 0), min(left + extent.width, grid.width))
-    prove count == above + hidden_in_row(y, end, stamp, undone, layer, layers)
     prove hidden_in_row(y, end, stamp, undone, layer, layers)
         == hidden_in_row(y, grid.width, stamp, undone, layer, layers) by {
       if end <= grid.width {
@@ -173,8 +103,6 @@ fn count_hidden(
         same_in_row(y, 0, grid.width, stamp, undone, layer, layers)
       }
     }
-
-    prove count == above + hidden_in_row(y, grid.width, stamp, undone, layer, layers)
   }
 
   prove every y in 0..grid.height {
@@ -195,23 +123,4 @@ fn is_hidden(spot: Spot, color: Color, layer: Size, layers: [Layer], in_row: [Si
   top = in_row.last_where(at => layers[at].line != line and layers[at].shape.covers(spot))
     else return false
   top > layer or layers[top].shape.color_at(spot) == color
-}
-
-proof fn same_in_row(
-  y: Int,
-  a: Int,
-  b: Int,
-  stamp: Stamp,
-  undone: Shift,
-  layer: Int,
-  layers: [Layer],
-) {
-  require every x in min(a, b)..max(a, b) { not is_hidden_at(x, y, stamp, undone, layer, layers) }
-  claim hidden_in_row(y, a, stamp, undone, layer, layers)
-    == hidden_in_row(y, b, stamp, undone, layer, layers)
-  decreases max(a, b) - min(a, b)
-
-  if a != b {
-    same_in_row(y, min(a, b), max(a, b) - 1, stamp, undone, layer, layers)
-  }
 }
