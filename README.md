@@ -154,6 +154,8 @@ letter or art that has more hidden spots than as written gets a warning, after i
 
     line 10: in Um, I (character 1 of "I") has 11 spots hidden after fitting (was 2)
 
+So only what has moved gets this warning. Art that stays put gets none if fitted text moves onto it.
+
 ## Limits
 | At most | Counting |
 |-|-|

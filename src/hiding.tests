@@ -125,6 +125,10 @@ test "other lines are taken where they finally stand" with scenarios {
   ])
 }
 
+test "art that stays put gets no warning when a letter moves onto it" with scenarios {
+  expect_hidden(split_stand, "art at 5 1\nV\nend\ntext ! branco at 6 1 fit 1 0", [])
+}
+
 test "hidden spots are counted at the largest scale" with scenarios {
   layers = "fill branco\ntext H branco scale 2147483647 at 3 1 fit 40 0"
   expect_hidden("rows 50-1 seats 30", layers, [
