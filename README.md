@@ -61,7 +61,7 @@ which Unicode calls default ignorable, were deleted. Any other control character
 
 If an end of a range of rows starts with 0, every name is padded with zeros to that end's length, or
 the longer's if both do. So `rows 10-08` are 10, 09 and 08, in `unusable rows` too. `1` and `01` are
-two rows, but seats are plain numbers.
+two rows, but seats are plain numbers. Only `rows` takes a range, so `row 20-11` is one row of that name.
 
 ## The show file
 A scene draws its picture in layers, and then says how it's shown.
