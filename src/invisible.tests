@@ -1,19 +1,17 @@
 // Characters that Unicode calls default ignorable. These tests run the real main on a simulated
 // machine.
-import server/scenarios { CommandResult, run_command, write_file }
-import ./main as program
-import ./samples { output_of, with_files }
+import server/scenarios { CommandResult }
+import ./samples { Files }
 
 test "direction marks and soft hyphens change nothing, in a word, in quotes or in a comment"
     with scenarios {
   layout = "rows 7-1\u{200f} seats 3 // \u{2066}fundos\u{2069}"
   scene = "\u{200e}\nscene U\u{200b}m // \u{200e}\nfill ver\u{ad}de\n"
     + "text \"\u{200e}I\" branco\u{202c}\nhold 2s\n"
-  with_files(layout, scene, () => {
-    expect output_of("preview a.stand a.show")
-      == "cue 1 at 0:00: Um\nBBB\n{"VBV\n".repeat(5)}BBB\n\n"
-        + "cue 2 at 0:02: sheets down\n{"...\n".repeat(7)}"
-  })
+  files = Files(layout, scene)
+  expect files.output_of("preview a.stand a.show")
+    == "cue 1 at 0:00: Um\nBBB\n{"VBV\n".repeat(5)}BBB\n\n"
+      + "cue 2 at 0:02: sheets down\n{"...\n".repeat(7)}"
 }
 
 test "a zero-width space makes no second row or color" with scenarios {
@@ -21,10 +19,9 @@ test "a zero-width space makes no second row or color" with scenarios {
     ("row A seats 2\nrow A\u{200b} seats 2", "", "a.stand:3: row A is described twice"),
     ("row A seats 2", "color G verde\u{200b} #008000\n", "a.show:7: two colors are named verde"),
   )
-  with_files(layout, "{colors}scene Um\nfill verde\nhold 2s\n", () => {
-    expect run_command("packing a.stand a.show")
-      == CommandResult { exit_code: 1, stderr: "mosaic: {mistake}\n" }
-  })
+  files = Files(layout, "{colors}scene Um\nfill verde\nhold 2s\n")
+  expect files.run("packing a.stand a.show")
+    == CommandResult { exit_code: 1, stderr: "mosaic: {mistake}\n" }
 }
 
 // Default_Ignorable_Code_Point, as Unicode lists it.
@@ -94,23 +91,16 @@ fn with_strays(text: Str, strays: [Stray]) -> Text {
   characters.map(each => "{each}").join("")
 }
 
-fn answer(stand: Str, show: Str) -> CommandResult {
-  write_file("stand", stand)
-  write_file("show", show)
-  run_command("plan stand show")
-}
-
 test "adding invisible characters to either file never changes an answer" (
   slip: Slip,
   in_stand: List<Stray>,
   in_show: List<Stray>,
 ) with scenarios {
   show = plain_show.replace(slip.from, slip.to)
-  scenarios.run(program.main, autostart: false, () => {
-    plain = answer(plain_stand, show)
-    expect plain.exit_code == if slip is :no_slip { 0 } else { 1 }
-    expect answer(with_strays(plain_stand, in_stand), with_strays(show, in_show)) == plain
-  })
+  plain = Files { stand: plain_stand, show }.run("plan a.stand a.show")
+  expect plain.exit_code == if slip is :no_slip { 0 } else { 1 }
+  files = Files { stand: with_strays(plain_stand, in_stand), show: with_strays(show, in_show) }
+  expect files.run("plan a.stand a.show") == plain
 }
 
 fn between_all(text: Str, stray: Char) -> Text {
@@ -120,22 +110,20 @@ fn between_all(text: Str, stray: Char) -> Text {
 test "an invisible character of any kind may stand between every two others" with scenarios {
   slip = each(Slip.all)
   show = plain_show.replace(slip.from, slip.to)
-  scenarios.run(program.main, autostart: false, () => {
-    plain = answer(plain_stand, show)
-    for (first, last) in ignorable_ranges {
-      for stray in [character(first), character(last)] {
-        expect answer(between_all(plain_stand, stray), between_all(show, stray)) == plain
-      }
+  plain = Files { stand: plain_stand, show }.run("plan a.stand a.show")
+  for (first, last) in ignorable_ranges {
+    for stray in [character(first), character(last)] {
+      files = Files { stand: between_all(plain_stand, stray), show: between_all(show, stray) }
+      expect files.run("plan a.stand a.show") == plain
     }
-  })
+  }
 }
 
 test "other control characters are refused, even in a comment" with scenarios {
   control = each("\u{0}", "\u{1b}", "\r", "\u{7f}", "\u{85}", "\u{2028}", "\u{2029}")
-  with_files("row A seats 2 // a{control}b", "scene Um\nhold 2s\n", () => {
-    expect run_command("check a.stand a.show") == CommandResult {
-      exit_code: 1,
-      stderr: "mosaic: a.stand:2: the line has a control character in it\n",
-    }
-  })
+  files = Files("row A seats 2 // a{control}b", "scene Um\nhold 2s\n")
+  expect files.run("check a.stand a.show") == CommandResult {
+    exit_code: 1,
+    stderr: "mosaic: a.stand:2: the line has a control character in it\n",
+  }
 }

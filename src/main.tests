@@ -1,7 +1,7 @@
 // These tests run the real main on a simulated machine.
 import server/scenarios { CommandResult, run_command, write_file }
 import ./handouts { visible }
-import ./samples { output_of, with_files }
+import ./samples { Files, output_of }
 
 const small_stand = """
   stand "Setor Norte"
@@ -101,33 +101,32 @@ test "a fan flips to a color that's on the sheet in hand, though an earlier shee
   scenes = "scene Um\nart\nVVA\nend\nhold 2s\n"
     + "scene Dois\nart\nAZZ\nend\nhold 2s\n"
     + "scene Tres\nart\n..V\nend\nhold 2s\n"
-  with_files("row A seats 3", scenes, () => {
-    expect output_of("cards a.stand a.show") == """
-      CARD 1 (1 seat)
-      row A: 1
-      sheet 1: verde/amarelo
-        cue 1  0:00  raise    verde    sheet 1
-        cue 2  0:02  flip to  amarelo  sheet 1
-        cue 3  0:04  lower
+  files = Files("row A seats 3", scenes)
+  expect files.output_of("cards a.stand a.show") == """
+    CARD 1 (1 seat)
+    row A: 1
+    sheet 1: verde/amarelo
+      cue 1  0:00  raise    verde    sheet 1
+      cue 2  0:02  flip to  amarelo  sheet 1
+      cue 3  0:04  lower
 
-      CARD 2 (1 seat)
-      row A: 2
-      sheet 1: verde/azul
-        cue 1  0:00  raise    verde  sheet 1
-        cue 2  0:02  flip to  azul   sheet 1
-        cue 3  0:04  lower
+    CARD 2 (1 seat)
+    row A: 2
+    sheet 1: verde/azul
+      cue 1  0:00  raise    verde  sheet 1
+      cue 2  0:02  flip to  azul   sheet 1
+      cue 3  0:04  lower
 
-      CARD 3 (1 seat)
-      row A: 3
-      sheet 1: verde/amarelo
-      sheet 2: verde/azul
-        cue 1  0:00  raise    amarelo  sheet 1
-        cue 2  0:02  swap to  azul     sheet 2
-        cue 3  0:04  flip to  verde    sheet 2
-        cue 4  0:06  lower
+    CARD 3 (1 seat)
+    row A: 3
+    sheet 1: verde/amarelo
+    sheet 2: verde/azul
+      cue 1  0:00  raise    amarelo  sheet 1
+      cue 2  0:02  swap to  azul     sheet 2
+      cue 3  0:04  flip to  verde    sheet 2
+      cue 4  0:06  lower
 
-      """
-  })
+    """
 }
 
 test "the printable page has a slip for each usable seat" with scenarios {
@@ -233,21 +232,20 @@ test "a range's rows keep their zeros, and its seats don't" with scenarios {
     unusable row 09 seats 1
     unusable rows 09-08 seats 3
     """
-  with_files(layout, "scene Um\nfill verde\nhold 2s\n", () => {
-    expect output_of("cards a.stand a.show") == """
-      CARD 1 (11 seats)
-      row 10: 1-3
-      row 09: 2
-      row 08: 1-2
-      row 002: 1-2
-      row 001: 1-2
-      row 1: 1
-      sheet 1: verde/-
-        cue 1  0:00  raise  verde  sheet 1
-        cue 2  0:02  lower
+  files = Files(layout, "scene Um\nfill verde\nhold 2s\n")
+  expect files.output_of("cards a.stand a.show") == """
+    CARD 1 (11 seats)
+    row 10: 1-3
+    row 09: 2
+    row 08: 1-2
+    row 002: 1-2
+    row 001: 1-2
+    row 1: 1
+    sheet 1: verde/-
+      cue 1  0:00  raise  verde  sheet 1
+      cue 2  0:02  lower
 
-      """
-  })
+    """
 }
 
 test "the center is the middle of the seats, even with stairs down both sides" with scenarios {
@@ -345,11 +343,9 @@ test "a mistake names its file" with scenarios {
 }
 
 test "a time has no exponent" with scenarios {
-  with_files("row A seats 2", "scene Um\nfill verde\nhold 1e1s\n", () => {
-    stderr =
-      "mosaic: a.show:9: expected a time above zero, such as 3s or 1.5s, but found \"1e1s\"\n"
-    expect run_command("check a.stand a.show") == CommandResult { exit_code: 1, stderr }
-  })
+  files = Files("row A seats 2", "scene Um\nfill verde\nhold 1e1s\n")
+  stderr = "mosaic: a.show:9: expected a time above zero, such as 3s or 1.5s, but found \"1e1s\"\n"
+  expect files.run("check a.stand a.show") == CommandResult { exit_code: 1, stderr }
 }
 
 test "a missing file or operand, and help" with scenarios {

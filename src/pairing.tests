@@ -1,6 +1,6 @@
 // Most of these tests run the real main on a simulated machine.
-import server/scenarios { CommandResult, run_command }
-import ./samples { mistake_in, output_of, show_of, with_files }
+import server/scenarios { CommandResult }
+import ./samples { Files, mistake_in, show_of }
 import ./script { Mistake }
 
 // A scene for each of these colors, which fills the stand with it.
@@ -54,50 +54,43 @@ test "a wrong pair is refused with its line" with scenarios {
     ("pair azul azul", "7: azul is already in a pair"),
     ("pair verde down", `7: expected a declared color, but found "down"`),
   )
-  with_files("row A seats 4", "{pairs}\n{fills("verde")}", () => {
-    expect run_command("{command} a.stand a.show")
-      == CommandResult { exit_code: 1, stderr: "mosaic: a.show:{mistake}\n" }
-  })
+  files = Files("row A seats 4", "{pairs}\n{fills("verde")}")
+  expect files.run("{command} a.stand a.show")
+    == CommandResult { exit_code: 1, stderr: "mosaic: a.show:{mistake}\n" }
 }
 
 test "a pair's colors are a flip apart" with scenarios {
-  with_files(
-    "row A seats 4",
-    "pair verde azul\n" + fills("amarelo branco verde azul verde"),
-    () => {
-      expect output_of("cards a.stand a.show") == """
-        CARD 1 (4 seats)
-        row A: 1-4
-        sheet 1: verde/azul
-        sheet 2: amarelo/branco
-          cue 1  0:00  raise    amarelo  sheet 2
-          cue 2  0:02  flip to  branco   sheet 2
-          cue 3  0:04  swap to  verde    sheet 1
-          cue 4  0:06  flip to  azul     sheet 1
-          cue 5  0:08  flip to  verde    sheet 1
-          cue 6  0:10  lower
+  files = Files("row A seats 4", "pair verde azul\n" + fills("amarelo branco verde azul verde"))
+  expect files.output_of("cards a.stand a.show") == """
+    CARD 1 (4 seats)
+    row A: 1-4
+    sheet 1: verde/azul
+    sheet 2: amarelo/branco
+      cue 1  0:00  raise    amarelo  sheet 2
+      cue 2  0:02  flip to  branco   sheet 2
+      cue 3  0:04  swap to  verde    sheet 1
+      cue 4  0:06  flip to  azul     sheet 1
+      cue 5  0:08  flip to  verde    sheet 1
+      cue 6  0:10  lower
 
-        """
-    },
-  )
+    """
 }
 
 test "pairs are named as they're written, and packed in the order of their lines" with scenarios {
   statements = "pair branco amarelo\n{fills("verde azul amarelo branco")}pair azul verde\n"
-  with_files("row A seats 4", statements, () => {
-    expect output_of("cards a.stand a.show --lang pt") == """
-      CARTÃO 1 (4 assentos)
-      fileira A: 1-4
-      folha 1: branco/amarelo
-      folha 2: azul/verde
-        sinal 1  0:00  levante      verde    folha 2
-        sinal 2  0:02  vire para    azul     folha 2
-        sinal 3  0:04  troque para  amarelo  folha 1
-        sinal 4  0:06  vire para    branco   folha 1
-        sinal 5  0:08  abaixe
+  files = Files("row A seats 4", statements)
+  expect files.output_of("cards a.stand a.show --lang pt") == """
+    CARTÃO 1 (4 assentos)
+    fileira A: 1-4
+    folha 1: branco/amarelo
+    folha 2: azul/verde
+      sinal 1  0:00  levante      verde    folha 2
+      sinal 2  0:02  vire para    azul     folha 2
+      sinal 3  0:04  troque para  amarelo  folha 1
+      sinal 4  0:06  vire para    branco   folha 1
+      sinal 5  0:08  abaixe
 
-      """
-  })
+    """
 }
 
 test "one color is enough to get a pair, and a pair that nobody shows isn't printed"
@@ -116,20 +109,19 @@ test "one color is enough to get a pair, and a pair that nobody shows isn't prin
     end
     hold 2s
     """
-  with_files("row A seats 5", statements, () => {
-    expect output_of("packing a.stand a.show") == """
-      PRINT 4 sheets for 5 seats
-        4 x  amarelo/verde
+  files = Files("row A seats 5", statements)
+  expect files.output_of("packing a.stand a.show") == """
+    PRINT 4 sheets for 5 seats
+      4 x  amarelo/verde
 
-      ROW A: 4 sheets for 5 seats
-        4 x  amarelo/verde
-        seats 1-2  card 1  amarelo/verde
-        seat 3     card 2  amarelo/verde
-        seat 4     card 3  amarelo/verde
-        seat 5     card 4  no sheets
+    ROW A: 4 sheets for 5 seats
+      4 x  amarelo/verde
+      seats 1-2  card 1  amarelo/verde
+      seat 3     card 2  amarelo/verde
+      seat 4     card 3  amarelo/verde
+      seat 5     card 4  no sheets
 
-      """
-  })
+    """
 }
 
 test "the other colors are paired among themselves" with scenarios {
@@ -145,41 +137,39 @@ test "the other colors are paired among themselves" with scenarios {
     box 2 1 azul at 1 1
     hold 2s
     """
-  with_files("row B seats 3\nrow A seats 3\nunusable row A seats 3", statements, () => {
-    expect output_of("packing a.stand a.show") == """
-      PRINT 7 sheets for 5 seats
-        5 x  branco/verde
-        2 x  amarelo/azul
+  files = Files("row B seats 3\nrow A seats 3\nunusable row A seats 3", statements)
+  expect files.output_of("packing a.stand a.show") == """
+    PRINT 7 sheets for 5 seats
+      5 x  branco/verde
+      2 x  amarelo/azul
 
-      ROW B: 5 sheets for 3 seats
-        3 x  branco/verde
-        2 x  amarelo/azul
-        seats 1-2  card 1  branco/verde + amarelo/azul
-        seat 3     card 2  branco/verde
+    ROW B: 5 sheets for 3 seats
+      3 x  branco/verde
+      2 x  amarelo/azul
+      seats 1-2  card 1  branco/verde + amarelo/azul
+      seat 3     card 2  branco/verde
 
-      ROW A: 2 sheets for 2 seats
-        2 x  branco/verde
-        seats 1-2  card 2  branco/verde
-        unusable: 3
+    ROW A: 2 sheets for 2 seats
+      2 x  branco/verde
+      seats 1-2  card 2  branco/verde
+      unusable: 3
 
-      """
-  })
+    """
 }
 
 test "an odd color out comes after the pairs" with scenarios {
-  with_files("row A seats 4", "pair branco azul\n" + fills("verde azul branco"), () => {
-    expect output_of("cards a.stand a.show") == """
-      CARD 1 (4 seats)
-      row A: 1-4
-      sheet 1: branco/azul
-      sheet 2: verde/-
-        cue 1  0:00  raise    verde   sheet 2
-        cue 2  0:02  swap to  azul    sheet 1
-        cue 3  0:04  flip to  branco  sheet 1
-        cue 4  0:06  lower
+  files = Files("row A seats 4", "pair branco azul\n" + fills("verde azul branco"))
+  expect files.output_of("cards a.stand a.show") == """
+    CARD 1 (4 seats)
+    row A: 1-4
+    sheet 1: branco/azul
+    sheet 2: verde/-
+      cue 1  0:00  raise    verde   sheet 2
+      cue 2  0:02  swap to  azul    sheet 1
+      cue 3  0:04  flip to  branco  sheet 1
+      cue 4  0:06  lower
 
-      """
-  })
+    """
 }
 
 // Each word of `seats` has the letters of the colors that a seat shows in turn.
@@ -191,10 +181,9 @@ fn expect_packets(pairs: Str, seats: Str, packets: [Text]) {
     statements.add("scene S\nart\n{pixels}\nend\nhold 2s\n")
   }
 
-  with_files("row A seats {tracks.size}", statements, () => {
-    listed = output_of("packing a.stand a.show").lines().filter(line => line.contains(" card "))
-    expect listed.map(line => line.words().list()[4..].join(" ")) == packets
-  })
+  files = Files("row A seats {tracks.size}", statements)
+  listed = files.output_of("packing a.stand a.show").lines().filter(line => line.contains(" card "))
+  expect listed.map(line => line.words().list()[4..].join(" ")) == packets
 }
 
 test "a pair that's only half shown never costs a fan an extra sheet" with scenarios {

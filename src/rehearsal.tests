@@ -1,14 +1,13 @@
 // A dress rehearsal. It writes out a generated stand and show, and has imaginary fans and packers
 // work from the printed text alone. What they do is compared with the plain model in the
 // model_*.tests files, which calls none of the program's code.
-import server/scenarios { run_command, write_file }
+import server/scenarios
 import ./handouts { Handout, Tongue, from_cards, from_slips, number, seats_in, single_spaced }
-import ./main as program
 import ./model_pairs { check_pairs, couples_of }
 import ./model_picture { Drawing, Paint, Paints, Place, Reach, Word }
 import ./model_show { Act, Acts, Drawings, Model, Motion, Pause, Tenths, seconds }
 import ./model_stand { Layout, Number, Stairs, Tier, Venue }
-import ./samples { output_of }
+import ./samples { Files }
 
 // The sheets that lines such as "3 x verde/azul" ask for, sorted.
 fn pile(block: Str) -> List<Text> {
@@ -67,9 +66,7 @@ test "fans and packers who follow the printout put on the designed show" (
   acts: Acts,
   excess: Tenths,
 ) with scenarios {
-  scenarios.run(program.main, autostart: false, () => {
-    rehearse(Model(Venue(layout, stairs), acts), excess)
-  })
+  _ = rehearse(Model(Venue(layout, stairs), acts), excess)
 }
 
 const every_kind_of_row: Layout = [
@@ -123,13 +120,9 @@ test "a rehearsal with every move" with scenarios {
     },
   ]
 
-  scenarios.run(program.main, autostart: false, () => {
-    rehearse(Model(Venue(every_kind_of_row), acts), 600)
-    cards = run_command("cards stand show").stdout
-    for words in ["raise", "flip to", "swap to", "lower", "sheet 3:"] {
-      expect cards.contains(words)
-    }
-  })
+  files = rehearse(Model(Venue(every_kind_of_row), acts), 600)
+  cards = files.run("cards a.stand a.show").stdout
+  for words in ["raise", "flip to", "swap to", "lower", "sheet 3:"] { expect cards.contains(words) }
 }
 
 data Caption { word: Word, column: Number, row: Number, reach: Reach }
@@ -146,9 +139,7 @@ test "a rehearsal with fitted lines close together" (
   stairs: Stairs,
 ) with scenarios {
   act = still([first.drawing(:verde), second.drawing(:azul), third])
-  scenarios.run(program.main, autostart: false, () => {
-    rehearse(Model(Venue(every_kind_of_row, stairs), [act]), 600)
-  })
+  _ = rehearse(Model(Venue(every_kind_of_row, stairs), [act]), 600)
 }
 
 // Nor do they often have one among other layers, in the colors of which it can get lost.
@@ -160,9 +151,7 @@ test "a rehearsal with a fitted line between other layers" (
   over: Drawing,
 ) with scenarios {
   act = still([:stripes(:vertical, 2, ground), under, fitted.drawing(paint), over])
-  scenarios.run(program.main, autostart: false, () => {
-    rehearse(Model(Venue(every_kind_of_row), [act]), 600)
-  })
+  _ = rehearse(Model(Venue(every_kind_of_row), [act]), 600)
 }
 
 // The stripes cross, so that seats show many different sets of colors.
@@ -178,30 +167,25 @@ test "a rehearsal with pairs" (paired: [Paint; 6], stripes: [Paints; 3], wave: P
     },
   ]
 
-  scenarios.run(program.main, autostart: false, () => {
-    rehearse(Model(Venue(every_kind_of_row), acts, couples_of(paired)), 600)
-  })
+  _ = rehearse(Model(Venue(every_kind_of_row), acts, couples_of(paired)), 600)
 }
 
 // The show has to be refused under any limit that's above its shortest pause, and to go ahead under
-// one that's just that long.
-fn rehearse(model: Model, excess: Int) {
-  write_file("stand", model.venue.file)
+// one that's just that long. Returns the files that it went ahead with.
+fn rehearse(model: Model, excess: Int) -> Files {
   pauses = List.filled_by(model.venue.fans.size, fan => model.pauses(fan))
   shortest = pauses.flat_map(own => own.map(pause => pause.length)).min()
   if shortest is some(length) {
-    for limit in [length + 1, length + excess] {
-      write_show(model, limit)
-      check_refusal(model, pauses, limit)
-    }
+    for limit in [length + 1, length + excess] { check_refusal(model, pauses, limit) }
   }
 
-  write_show(model, shortest else excess)
-  perform(model)
+  files = files_for(model, shortest else excess)
+  perform(model, files)
+  files
 }
 
-fn write_show(model: Model, limit: Int) {
-  write_file("show", "{model.script}limit {seconds(limit)}\n")
+fn files_for(model: Model, limit: Int) -> Files {
+  Files { stand: model.venue.file, show: "{model.script}limit {seconds(limit)}\n" }
 }
 
 // `pauses` has each fan's.
@@ -215,16 +199,17 @@ fn check_refusal(model: Model, pauses: [List<Pause>], limit: Int) {
     )
   }
 
-  result = run_command("plan stand show")
+  files = files_for(model, limit)
+  result = files.run("plan a.stand a.show")
   expect result.exit_code == 1 and result.stdout == "" and result.stderr.count("\n") == 1
-  for command in ["cards", "packing"] { expect run_command("{command} stand show") == result }
+  for command in ["cards", "packing"] { expect files.run("{command} a.stand a.show") == result }
   seats = rushes.size.with_noun("seat", "seats")
   expect result.stderr.cut_text("too fast ").1
     == "for {seats}: {rushes[0]}, but the limit is {seconds(limit)}\n"
 }
 
-fn perform(model: Model) {
-  printed = output_of("plan stand show")
+fn perform(model: Model, files: Files) {
+  printed = files.output_of("plan a.stand a.show")
   times = model.cues.map(cue => cue.clock())
   cards = printed[printed.find_bytes("CARD 1 ") else panic("there's a card")..]
   handouts = from_cards(cards, :en, times)
@@ -245,19 +230,19 @@ fn perform(model: Model) {
 
   check_packing(printed, handouts, model.venue)
   check_overview(printed, model, cards_by_shows.size)
-  check_preview(output_of("preview stand show"), model)
-  check_storyboard(output_of("preview stand show --svg"), model)
+  check_preview(files.output_of("preview a.stand a.show"), model)
+  check_storyboard(files.output_of("preview a.stand a.show --svg"), model)
 
   // Whoever prints the lists or the cards is given all of check's warnings.
-  warnings = as_warnings(output_of("check stand show"))
+  warnings = as_warnings(files.output_of("check a.stand a.show"))
   expect warnings.count("\n") == model.warnings.size
-  expect printed.contains(output_of("packing stand show", warnings))
+  expect printed.contains(files.output_of("packing a.stand a.show", warnings))
 
   // Whichever form and language a fan is handed, it comes to the same.
   for tongue in Tongue.all {
-    command = "cards stand show --lang {tongue.name}"
-    expect from_cards(output_of(command, warnings), tongue, times) == handouts
-    page = output_of("{command} --html", warnings)
+    command = "cards a.stand a.show --lang {tongue.name}"
+    expect from_cards(files.output_of(command, warnings), tongue, times) == handouts
+    page = files.output_of("{command} --html", warnings)
     expect from_slips(page, tongue, times) == handouts
     for paint in Paint.all {
       expect page.count("fill='{paint.hex()}'/></svg> {paint.name}") == page.count(" {paint.name}")
@@ -271,7 +256,7 @@ fn as_warnings(checked: Str) -> Text {
   for line in checked.split_text("\n\n").list()[1].lines() {
     warning = line.strip_prefix("  line ") else continue
     (place, some(message)) = warning.cut_text(": ") else panic("a warning has a message")
-    warnings.add("mosaic: show:{place}: warning: {message}\n")
+    warnings.add("mosaic: a.show:{place}: warning: {message}\n")
   }
 
   warnings

@@ -63,14 +63,31 @@ const four_colors = """
 
   """
 
-// Runs `body` on a simulated machine that has a.stand and a.show. The layout starts at line 2 of
-// the one, and the statements at line 7 of the other.
-pub fn with_files(layout: Str, statements: Str, body: fn()) {
+// What's in a test's stand file and its show file.
+pub data Files { stand: Text, show: Text }
+
+// The layout starts at line 2 of the stand file, and the statements at line 7 of the show file.
+pub fn Files.new(layout: Str, statements: Str) -> Files {
+  Files { stand: "stand Norte\n{layout}\n", show: four_colors + statements }
+}
+
+// Runs the real main on a simulated machine, where the files are a.stand and a.show.
+pub fn Files.run(self, arguments: Str) -> CommandResult {
+  var result = CommandResult {}
   scenarios.run(program.main, autostart: false, () => {
-    write_file("a.stand", "stand Norte\n{layout}\n")
-    write_file("a.show", four_colors + statements)
-    body()
+    write_file("a.stand", @stand)
+    write_file("a.show", @show)
+    result = run_command(arguments)
   })
+
+  result
+}
+
+// What a command prints, which has to succeed with just this on standard error.
+pub fn Files.output_of(self, arguments: Str, stderr: Str = "") -> Text {
+  result = @run(arguments)
+  expect result == CommandResult { stdout: result.stdout, stderr }
+  result.stdout
 }
 
 // What a command prints, which has to succeed with just this on standard error.
