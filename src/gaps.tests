@@ -1,4 +1,5 @@
-import ./samples { picture_of, show_of }
+import server/scenarios
+import ./samples { Files, picture_of, show_of }
 
 fn warnings_for(layers: Str, layout: Str) -> List<Text> {
   seating = stand.parse("stand Norte\n{layout}")
@@ -77,4 +78,28 @@ test "wherever a letter is put, there's a warning exactly if the fans show less 
       expect warnings_for(layers, layout).is_empty() == (shown == ink)
     }
   }
+}
+
+test "a line's warnings about the edge come before those about its gaps" with scenarios {
+  scenes = "scene Um\ntext IT branco at 1 1 fit 1 0\noval 3 3 verde at 6 1\nhold 2s"
+  files =
+    Files("rows 7-2 seats 4 aisle 1 seats 2\nrow 1 gap 1 seats 3\nunusable row 4 seats 2", scenes)
+  expect files.output_of("check a.stand a.show") == """
+    SHOW Teste, at Norte
+    38 usable seats, 3 different cards, at least 1s between changes
+
+    WARNINGS: 4
+      line 8: in Um, T (character 2 of "IT") runs off the edge of the stand
+      line 8: in Um, I (character 1 of "IT") loses 2 of 11 spots (1 on an unusable seat, 1 past the end of a row), from row 4 column 2
+      line 8: in Um, T (character 2 of "IT") loses 2 of 5 spots (1 in an aisle, 1 past the end of a row), from row 7 column 5
+      line 9: in Um, the oval runs off the edge of the stand
+
+    FITTED: 1
+      line 8: rows 0, columns I 0 T 0, spots lost 6 (was 6)
+
+    CUES to call
+      1  0:00  Um
+      2  0:02  sheets down
+
+    """
 }

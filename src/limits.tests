@@ -2,6 +2,7 @@
 import tasks
 import server/scenarios { CommandResult, run_command, write_file }
 import ./main as program
+import ./samples { Files }
 import ./script { Mistake }
 import ./show_file
 import ./stand
@@ -183,6 +184,15 @@ test "a huge range in `unusable` is refused for the first row or seat that doesn
     ("rows 2-{huge} seats 1999-{huge}", "row 2 has no seat 2001"),
   )
   expect mistake_in("rows 1-2 seats 2000\nunusable {statement}") == Mistake { line: 3, message }
+}
+
+test "a huge range's missing row is named with its zeros" with scenarios {
+  scenes = "scene Um\nfill verde\nhold 2s"
+  files = Files("rows 02-01 seats 4\nunusable rows 0099999999999999999999-01 seats 1", scenes)
+  expect files.run("packing a.stand a.show") == CommandResult {
+    exit_code: 1,
+    stderr: "mosaic: a.stand:3: there's no row 0099999999999999999999 above this line\n",
+  }
 }
 
 test "a huge number is good wherever it adds no columns, rows or cues" {

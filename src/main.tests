@@ -69,6 +69,80 @@ test "plan prints everything" with scenarios {
   })
 }
 
+test "a plan lists seats by their own numbers, and a wipe's cues" with scenarios {
+  scenes = """
+    scene Listras
+    stripes vertical 2 verde amarelo
+    hold 2.5s
+    scene Azul
+    fill azul
+    wipe left by 3 every 1s
+    hold 1s
+    """
+  var files = Files(
+    "row B seats 3-1 aisle 1 seats 11-12\nrow A gap 1 seats 2 aisle 1 seats 1\nunusable row B seats 2",
+    scenes,
+  )
+  files.stand = files.stand.replace("Norte", `"Setor Sul"`)
+  expect files.output_of("plan a.stand a.show") == """
+    SHOW Teste, at Setor Sul
+    7 usable seats, 3 different cards, at least 1s between changes
+
+    WARNINGS: 1
+      line 8: in Listras, stripe 2 loses 2 of 4 spots (2 in an aisle), from row B column 4
+
+    CUES to call
+      1  0:00    Listras
+      2  0:02.5  wipe to Azul
+      3  0:03.5  wipe to Azul
+      4  0:05.5  sheets down
+
+    PRINT 7 sheets for 7 seats
+      5 x  verde/azul
+      2 x  amarelo/azul
+
+    ROW B: 4 sheets for 4 seats
+      3 x  verde/azul
+      1 x  amarelo/azul
+      seat 3       card 1  verde/azul
+      seat 1       card 2  amarelo/azul
+      seats 11-12  card 3  verde/azul
+      unusable: 2
+
+    ROW A: 3 sheets for 3 seats
+      2 x  verde/azul
+      1 x  amarelo/azul
+      seat 1  card 1  verde/azul
+      seat 2  card 2  amarelo/azul
+      seat 3  card 3  verde/azul
+
+    CARD 1 (2 seats)
+    row B: 3
+    row A: 1
+    sheet 1: verde/azul
+      cue 1  0:00    raise    verde  sheet 1
+      cue 3  0:03.5  flip to  azul   sheet 1
+      cue 4  0:05.5  lower
+
+    CARD 2 (2 seats)
+    row B: 1
+    row A: 2
+    sheet 1: amarelo/azul
+      cue 1  0:00    raise    amarelo  sheet 1
+      cue 3  0:03.5  flip to  azul     sheet 1
+      cue 4  0:05.5  lower
+
+    CARD 3 (3 seats)
+    row B: 11-12
+    row A: 3
+    sheet 1: verde/azul
+      cue 1  0:00    raise    verde  sheet 1
+      cue 2  0:02.5  flip to  azul   sheet 1
+      cue 4  0:05.5  lower
+
+    """
+}
+
 test "cards" with scenarios {
   with_tool(() => {
     expect output_of("cards stand show", small_warnings) == """
@@ -355,6 +429,13 @@ test "a missing file or operand, and help" with scenarios {
     expect run_command("cards stand").exit_code == 2
     expect output_of("--help").contains("usage")
   })
+}
+
+test "a missing show file is named" with scenarios {
+  scenes = "scene Um\nfill verde\nhold 2s"
+  files = Files("row A seats 2", scenes)
+  expect files.run("cards a.stand b.show")
+    == CommandResult { exit_code: 2, stderr: "mosaic: \"b.show\": no such file or folder\n" }
 }
 
 const example_stand: Str = embed "../examples/norte.stand"
