@@ -1,10 +1,9 @@
 // These tests run the real main on a simulated machine.
-import server/scenarios { CommandResult, run_command, write_file }
+import server/scenarios { CommandResult }
 import ./handouts { visible }
-import ./samples { Files, output_of }
+import ./samples { Files }
 
 const small_stand = """
-  stand "Setor Norte"
   row B seats 2 aisle 1 seats 2
   row A gap 1 seats 3
   unusable row A seats 2
@@ -20,53 +19,39 @@ const small_scenes = """
   """
 
 const small_warnings = """
-  mosaic: show:7: warning: in Listras, stripe 2 loses 2 of 4 spots (1 in an aisle, 1 on an unusable seat), from row B column 3
-  mosaic: show:10: warning: in Faixas, stripe 2 loses 2 of 4 spots (1 in an aisle, 1 on an unusable seat), from row B column 3
+  mosaic: a.show:8: warning: in Listras, stripe 2 loses 2 of 4 spots (1 in an aisle, 1 on an unusable seat), from row B column 3
+  mosaic: a.show:11: warning: in Faixas, stripe 2 loses 2 of 4 spots (1 in an aisle, 1 on an unusable seat), from row B column 3
 
   """
 
-fn with_tool(scene: fn()) {
-  scenarios.run(main, autostart: false, () => {
-    write_file("stand", small_stand)
-    write_file("show", samples.heading + small_scenes)
-    scene()
-  })
-}
-
 test "check" with scenarios {
-  with_tool(() => {
-    write_file(
-      "show",
-      samples.heading + small_scenes + "\nscene Ponto\nbox 1 1 verde at 3 1\nhold 60s",
-    )
-    expect output_of("check stand show") == """
-      SHOW Final, at Setor Norte
-      6 usable seats, 3 different cards, at least 2s between changes
+  files = Files(small_stand, small_scenes + "\nscene Ponto\nbox 1 1 verde at 3 1\nhold 60s")
+  expect files.output_of("check a.stand a.show") == """
+    SHOW Teste, at Norte
+    6 usable seats, 3 different cards, at least 1s between changes
 
-      WARNINGS: 3
-        line 7: in Listras, stripe 2 loses 2 of 4 spots (1 in an aisle, 1 on an unusable seat), from row B column 3
-        line 10: in Faixas, stripe 2 loses 2 of 4 spots (1 in an aisle, 1 on an unusable seat), from row B column 3
-        line 13: in Ponto, the box loses 1 of 1 spot (1 in an aisle), from row B column 3
+    WARNINGS: 3
+      line 8: in Listras, stripe 2 loses 2 of 4 spots (1 in an aisle, 1 on an unusable seat), from row B column 3
+      line 11: in Faixas, stripe 2 loses 2 of 4 spots (1 in an aisle, 1 on an unusable seat), from row B column 3
+      line 14: in Ponto, the box loses 1 of 1 spot (1 in an aisle), from row B column 3
 
-      CUES to call
-        1  0:00    Listras
-        2  0:05    Faixas
-        3  0:07.5  Ponto
-        4  1:07.5  sheets down
+    CUES to call
+      1  0:00    Listras
+      2  0:05    Faixas
+      3  0:07.5  Ponto
+      4  1:07.5  sheets down
 
-      """
-  })
+    """
 }
 
 test "plan prints everything" with scenarios {
-  with_tool(() => {
-    parts = [
-      output_of("check stand show"),
-      output_of("packing stand show", small_warnings),
-      output_of("cards stand show", small_warnings),
-    ]
-    expect output_of("plan stand show") == parts.join("\n")
-  })
+  files = Files(small_stand, small_scenes)
+  parts = [
+    files.output_of("check a.stand a.show"),
+    files.output_of("packing a.stand a.show", small_warnings),
+    files.output_of("cards a.stand a.show", small_warnings),
+  ]
+  expect files.output_of("plan a.stand a.show") == parts.join("\n")
 }
 
 test "a plan lists seats by their own numbers, and a wipe's cues" with scenarios {
@@ -144,30 +129,29 @@ test "a plan lists seats by their own numbers, and a wipe's cues" with scenarios
 }
 
 test "cards" with scenarios {
-  with_tool(() => {
-    expect output_of("cards stand show", small_warnings) == """
-      CARD 1 (3 seats)
-      row B: 1-2
-      row A: 1
-      sheet 1: verde/branco
-        cue 1  0:00    raise    verde   sheet 1
-        cue 2  0:05    flip to  branco  sheet 1
-        cue 3  0:07.5  lower
+  files = Files(small_stand, small_scenes)
+  expect files.output_of("cards a.stand a.show", small_warnings) == """
+    CARD 1 (3 seats)
+    row B: 1-2
+    row A: 1
+    sheet 1: verde/branco
+      cue 1  0:00    raise    verde   sheet 1
+      cue 2  0:05    flip to  branco  sheet 1
+      cue 3  0:07.5  lower
 
-      CARD 2 (2 seats)
-      row B: 3
-      row A: 3
-      sheet 1: branco/amarelo
-        cue 1  0:00    raise    branco   sheet 1
-        cue 2  0:05    flip to  amarelo  sheet 1
-        cue 3  0:07.5  lower
+    CARD 2 (2 seats)
+    row B: 3
+    row A: 3
+    sheet 1: amarelo/branco
+      cue 1  0:00    raise    branco   sheet 1
+      cue 2  0:05    flip to  amarelo  sheet 1
+      cue 3  0:07.5  lower
 
-      CARD 3 (1 seat)
-      row B: 4
-      Nothing to hold up. Sing!
+    CARD 3 (1 seat)
+    row B: 4
+    Nothing to hold up. Sing!
 
-      """
-  })
+    """
 }
 
 test "a fan flips to a color that's on the sheet in hand, though an earlier sheet has it too"
@@ -204,98 +188,86 @@ test "a fan flips to a color that's on the sheet in hand, though an earlier shee
 }
 
 test "the printable page has a slip for each usable seat" with scenarios {
-  with_tool(() => {
-    page = output_of("cards stand show --html", small_warnings)
-    expect page.count("<article>") == 6
-    expect visible(page).ends_with(
-      "row A · seat 3 · CARD 2 sheet 1: branco / amarelo cue 1 0:00 raise branco sheet 1 "
-        + "cue 2 0:05 flip to amarelo sheet 1 cue 3 0:07.5 lower"
-    )
-    expect page.count("fill='#ffdd00'/></svg> amarelo") == page.count("amarelo")
-  })
+  files = Files(small_stand, small_scenes)
+  page = files.output_of("cards a.stand a.show --html", small_warnings)
+  expect page.count("<article>") == 6
+  expect visible(page).ends_with(
+    "row A · seat 3 · CARD 2 sheet 1: amarelo / branco cue 1 0:00 raise branco sheet 1 "
+      + "cue 2 0:05 flip to amarelo sheet 1 cue 3 0:07.5 lower"
+  )
+  expect page.count("fill='#ffdf00'/></svg> amarelo") == page.count("amarelo")
 }
 
 test "cards in Portuguese" with scenarios {
-  with_tool(() => {
-    expect output_of("cards stand show --lang pt", small_warnings).starts_with("""
-      CARTÃO 1 (3 assentos)
-      fileira B: 1-2
-      fileira A: 1
-      folha 1: verde/branco
-        sinal 1  0:00    levante    verde   folha 1
-        sinal 2  0:05    vire para  branco  folha 1
-        sinal 3  0:07.5  abaixe
-      """)
-    expect visible(output_of("cards stand show --lang pt --html", small_warnings))
-      .contains("fileira B · assento 4 · CARTÃO 3 Nada para levantar. Cante!")
-  })
+  files = Files(small_stand, small_scenes)
+  expect files.output_of("cards a.stand a.show --lang pt", small_warnings).starts_with("""
+    CARTÃO 1 (3 assentos)
+    fileira B: 1-2
+    fileira A: 1
+    folha 1: verde/branco
+      sinal 1  0:00    levante    verde   folha 1
+      sinal 2  0:05    vire para  branco  folha 1
+      sinal 3  0:07.5  abaixe
+    """)
+  expect visible(files.output_of("cards a.stand a.show --lang pt --html", small_warnings))
+    .contains("fileira B · assento 4 · CARTÃO 3 Nada para levantar. Cante!")
 }
 
 test "a count of seats in Portuguese has no comma, which would be a decimal point" with scenarios {
-  with_tool(() => {
-    write_file("stand", "stand Norte\nrows 2-1 seats 600")
-    write_file("show", samples.heading + "scene S\nfill verde\nhold 2s")
-    expect output_of("cards stand show --lang pt").lines()[0] == "CARTÃO 1 (1.200 assentos)"
-    expect output_of("cards stand show").lines()[0] == "CARD 1 (1,200 seats)"
-  })
+  files = Files("rows 2-1 seats 600", "scene S\nfill verde\nhold 2s")
+  expect files.output_of("cards a.stand a.show --lang pt").lines()[0] == "CARTÃO 1 (1.200 assentos)"
+  expect files.output_of("cards a.stand a.show").lines()[0] == "CARD 1 (1,200 seats)"
 }
 
 test "no number on a card or a slip in Portuguese has a comma in it" with scenarios {
-  with_tool(() => {
-    // There are over a thousand cards, cues, seats in a row and seats that share a card.
-    write_file("stand", "stand Norte\nrows 1002-1001 seats 1001")
-    write_file(
-      "show",
-      samples.heading + "scene S\nbox 1001 1 verde at 1 1\nwipe right by 1 every 2s",
-    )
-    printed = output_of("cards stand show --lang pt{each("", " --html")}")
-    expect printed.contains("CARTÃO 1002") and printed.contains("sinal 1002")
-    for digit in 0..=9 { expect not printed.contains(",{digit}") }
-  })
+  // There are over a thousand cards, cues, seats in a row and seats that share a card.
+  files =
+    Files("rows 1002-1001 seats 1001", "scene S\nbox 1001 1 verde at 1 1\nwipe right by 1 every 2s")
+  printed = files.output_of("cards a.stand a.show --lang pt{each("", " --html")}")
+  expect printed.contains("CARTÃO 1002") and printed.contains("sinal 1002")
+  for digit in 0..=9 { expect not printed.contains(",{digit}") }
 }
 
 test "packing" with scenarios {
-  with_tool(() => {
-    expect output_of("packing stand show", small_warnings) == """
-      PRINT 5 sheets for 6 seats
-        3 x  verde/branco
-        2 x  branco/amarelo
+  files = Files(small_stand, small_scenes)
+  expect files.output_of("packing a.stand a.show", small_warnings) == """
+    PRINT 5 sheets for 6 seats
+      3 x  verde/branco
+      2 x  amarelo/branco
 
-      ROW B: 3 sheets for 4 seats
-        2 x  verde/branco
-        1 x  branco/amarelo
-        seats 1-2  card 1  verde/branco
-        seat 3     card 2  branco/amarelo
-        seat 4     card 3  no sheets
+    ROW B: 3 sheets for 4 seats
+      2 x  verde/branco
+      1 x  amarelo/branco
+      seats 1-2  card 1  verde/branco
+      seat 3     card 2  amarelo/branco
+      seat 4     card 3  no sheets
 
-      ROW A: 2 sheets for 2 seats
-        1 x  verde/branco
-        1 x  branco/amarelo
-        seat 1  card 1  verde/branco
-        seat 3  card 2  branco/amarelo
-        unusable: 2
+    ROW A: 2 sheets for 2 seats
+      1 x  verde/branco
+      1 x  amarelo/branco
+      seat 1  card 1  verde/branco
+      seat 3  card 2  amarelo/branco
+      unusable: 2
 
-      """
-  })
+    """
 }
 
 test "preview" with scenarios {
-  with_tool(() => {
-    expect output_of("preview stand show") == """
-      cue 1 at 0:00: Listras
-      VV B.
-       V B
+  files = Files(small_stand, small_scenes)
+  expect files.output_of("preview a.stand a.show") == """
+    cue 1 at 0:00: Listras
+    VV B.
+     V B
 
-      cue 2 at 0:05: Faixas
-      BB A.
-       B A
+    cue 2 at 0:05: Faixas
+    BB A.
+     B A
 
-      cue 3 at 0:07.5: sheets down
-      .. ..
-       . .
+    cue 3 at 0:07.5: sheets down
+    .. ..
+     . .
 
-      """
-  })
+    """
 }
 
 test "a range's rows keep their zeros, and its seats don't" with scenarios {
@@ -323,97 +295,82 @@ test "a range's rows keep their zeros, and its seats don't" with scenarios {
 }
 
 test "the center is the middle of the seats, even with stairs down both sides" with scenarios {
-  with_tool(() => {
-    write_file("stand", "stand Norte\nrow A aisle 2 seats 6 aisle 2")
-    write_file(
-      "show",
-      samples.heading
-        + "scene S\nbox 2 1 verde\nhold 2s\n"
-        + "scene T\nfill branco\nwipe outward by 2 every 2s",
-    )
-    rows = output_of("preview stand show").lines().filter(line => line.starts_with(" "))
-    expect rows[..3] == ["  ..VV..", "  .BBBB.", "  BBBBBB"]
-  })
+  files = Files(
+    "row A aisle 2 seats 6 aisle 2",
+    "scene S\nbox 2 1 verde\nhold 2s\nscene T\nfill branco\nwipe outward by 2 every 2s",
+  )
+  rows = files.output_of("preview a.stand a.show").lines().filter(line => line.starts_with(" "))
+  expect rows[..3] == ["  ..VV..", "  .BBBB.", "  BBBBBB"]
 }
 
 test "the storyboard joins neighbors, but never across an aisle" with scenarios {
-  with_tool(() => {
-    write_file("show", samples.heading + "scene <Verde>\nfill verde\nhold 2s")
-    svg = output_of("preview stand show --svg")
-    expect svg.contains("cue 1 at 0:00: &lt;Verde&gt;")
-    expect svg.count("width='2' height='0.9' fill='#008000'") == 2
-    expect svg.count("width='1' height='0.9' fill='#008000'") == 2
-  })
+  files = Files(small_stand, "scene <Verde>\nfill verde\nhold 2s")
+  svg = files.output_of("preview a.stand a.show --svg")
+  expect svg.contains("cue 1 at 0:00: &lt;Verde&gt;")
+  expect svg.count("width='2' height='0.9' fill='#009c3b'") == 2
+  expect svg.count("width='1' height='0.9' fill='#009c3b'") == 2
 }
 
 test "a show that's too fast prints no cards" with scenarios {
-  with_tool(() => {
-    write_file("show", samples.heading + small_scenes.replace("2.5s", "1.5s"))
-    stderr = "mosaic: show:11: too fast for 5 seats: row B seat 1 would change at cue 2 "
-      + "and 1.5s later at cue 3, but the limit is 2s\n"
-    expect run_command("cards stand show") == CommandResult { exit_code: 1, stderr }
-  })
+  files = Files(small_stand, small_scenes.replace("2.5s", "0.5s"))
+  stderr = "mosaic: a.show:12: too fast for 5 seats: row B seat 1 would change at cue 2 "
+    + "and 0.5s later at cue 3, but the limit is 1s\n"
+  expect files.run("cards a.stand a.show") == CommandResult { exit_code: 1, stderr }
 }
 
 // The stem of an I falls in this stand's aisle.
-const split_stand = "stand Norte\nrows 7-1 seats 1 aisle 1 seats 1"
+const split_stand = "rows 7-1 seats 1 aisle 1 seats 1"
 
 test "whoever prints cards or packing lists is told of a lost letter" with scenarios {
-  with_tool(() => {
-    write_file("stand", split_stand)
-    write_file("show", samples.heading + "scene Um\ntext I branco\nhold 2s")
-    stderr = `mosaic: show:7: warning: in Um, I (character 1 of "I") loses 7 of 11 spots `
-      + "(7 in an aisle), from row 7 column 2\n"
-    stdout = """
-      CARD 1 (4 seats)
-      row 7: 1-2
-      row 1: 1-2
-      sheet 1: branco/-
-        cue 1  0:00  raise  branco  sheet 1
-        cue 2  0:02  lower
+  files = Files(split_stand, "scene Um\ntext I branco\nhold 2s")
+  stderr = `mosaic: a.show:8: warning: in Um, I (character 1 of "I") loses 7 of 11 spots `
+    + "(7 in an aisle), from row 7 column 2\n"
+  stdout = """
+    CARD 1 (4 seats)
+    row 7: 1-2
+    row 1: 1-2
+    sheet 1: branco/-
+      cue 1  0:00  raise  branco  sheet 1
+      cue 2  0:02  lower
 
-      CARD 2 (10 seats)
-      row 6: 1-2
-      row 5: 1-2
-      row 4: 1-2
-      row 3: 1-2
-      row 2: 1-2
-      Nothing to hold up. Sing!
+    CARD 2 (10 seats)
+    row 6: 1-2
+    row 5: 1-2
+    row 4: 1-2
+    row 3: 1-2
+    row 2: 1-2
+    Nothing to hold up. Sing!
 
-      """
-    expect run_command("cards stand show") == CommandResult { stdout, stderr }
-    expect run_command("packing stand show").stderr == stderr
-  })
+    """
+  expect files.run("cards a.stand a.show") == CommandResult { stdout, stderr }
+  expect files.run("packing a.stand a.show").stderr == stderr
 }
 
 test "a warning keeps all of check's words, and names its file as a refusal does" with scenarios {
-  with_tool(() => {
-    (file, shown) = each(("grande final", "grande final"), ("a\nb", `a\x0ab`))
-    scene = "Canção\t\\{"o".repeat(2000)}"
-    write_file("stand", split_stand)
-    write_file(file, samples.heading + "scene \"{scene}\"\nbox 1 1 verde\nhold 2s")
-    message = "in {scene}, the box loses 1 of 1 spot (1 in an aisle), from row 4 column 2"
-    expect output_of("check stand '{file}'").contains("  line 7: {message}\n")
-    expect run_command("cards stand '{file}'").stderr == "mosaic: {shown}:7: warning: {message}\n"
+  (file, shown) = each(("grande final", "grande final"), ("a\nb", `a\x0ab`))
+  scene = "Canção\t\\{"o".repeat(2000)}"
+  var files = Files(split_stand, "scene \"{scene}\"\nbox 1 1 verde\nhold 2s")
+  files.show_name = file
+  message = "in {scene}, the box loses 1 of 1 spot (1 in an aisle), from row 4 column 2"
+  expect files.output_of("check a.stand '{file}'").contains("  line 8: {message}\n")
+  expect files.run("cards a.stand '{file}'").stderr == "mosaic: {shown}:8: warning: {message}\n"
 
-    write_file(file, "x")
-    expect run_command("cards stand '{file}'").stderr.starts_with("mosaic: {shown}:1: ")
-  })
+  files.show = "x"
+  expect files.run("cards a.stand '{file}'").stderr.starts_with("mosaic: {shown}:1: ")
 }
 
 test "a mistake names its file" with scenarios {
-  with_tool(() => {
-    expect run_command("cards show stand") == CommandResult {
-      exit_code: 1,
-      stderr: "mosaic: show:1: expected stand, row, rows or unusable, but found \"show\"\n",
-    }
+  var files = Files(small_stand, small_scenes)
+  expect files.run("cards a.show a.stand") == CommandResult {
+    exit_code: 1,
+    stderr: "mosaic: a.show:1: expected stand, row, rows or unusable, but found \"show\"\n",
+  }
 
-    write_file("empty", "")
-    expect run_command("cards stand empty") == CommandResult {
-      exit_code: 1,
-      stderr: "mosaic: empty: a line such as `show Final` is missing\n",
-    }
-  })
+  files.show = ""
+  expect files.run("cards a.stand a.show") == CommandResult {
+    exit_code: 1,
+    stderr: "mosaic: a.show: a line such as `show Final` is missing\n",
+  }
 }
 
 test "a time has no exponent" with scenarios {
@@ -423,12 +380,11 @@ test "a time has no exponent" with scenarios {
 }
 
 test "a missing file or operand, and help" with scenarios {
-  with_tool(() => {
-    expect run_command("cards stand x")
-      == CommandResult { exit_code: 2, stderr: "mosaic: \"x\": no such file or folder\n" }
-    expect run_command("cards stand").exit_code == 2
-    expect output_of("--help").contains("usage")
-  })
+  files = Files(small_stand, small_scenes)
+  expect files.run("cards a.stand x")
+    == CommandResult { exit_code: 2, stderr: "mosaic: \"x\": no such file or folder\n" }
+  expect files.run("cards a.stand").exit_code == 2
+  expect files.output_of("--help").contains("usage")
 }
 
 test "a missing show file is named" with scenarios {
@@ -442,17 +398,14 @@ const example_stand: Str = embed "../examples/norte.stand"
 const example_show: Str = embed "../examples/final.show"
 
 test "the example compiles" with scenarios {
-  with_tool(() => {
-    write_file("stand", example_stand)
-    write_file("show", example_show)
-    output = output_of("check stand show")
-    expect output.contains("3,978 usable seats, 212 different cards")
-    expect output.contains("WARNINGS: 4\n")
-    warnings = run_command("packing stand show").stderr.lines()
-    expect warnings.size == 4
-    expect warnings.has(
-      `mosaic: show:37: warning: in Campeão, C (character 3 of "É CAMPEÃO!") loses 20 of 52 spots `
-        + "(20 in an aisle), from row 21 column 27"
-    )
-  })
+  files = Files { stand: example_stand, show: example_show }
+  output = files.output_of("check a.stand a.show")
+  expect output.contains("3,978 usable seats, 212 different cards, at least 3s between changes\n")
+  expect output.contains("WARNINGS: 4\n")
+  warnings = files.run("packing a.stand a.show").stderr.lines()
+  expect warnings.size == 4
+  expect warnings.has(
+    `mosaic: a.show:37: warning: in Campeão, C (character 3 of "É CAMPEÃO!") loses 20 of 52 spots `
+      + "(20 in an aisle), from row 21 column 27"
+  )
 }

@@ -64,7 +64,7 @@ const four_colors = """
   """
 
 // What's in a test's stand file and its show file.
-pub data Files { stand: Text, show: Text }
+pub data Files { stand: Text, show: Text, show_name: Text = "a.show" }
 
 // The layout starts at line 2 of the stand file, and the statements at line 7 of the show file.
 pub fn Files.new(layout: Str, statements: Str) -> Files {
@@ -76,7 +76,7 @@ pub fn Files.run(self, arguments: Str) -> CommandResult {
   var result = CommandResult {}
   scenarios.run(program.main, autostart: false, () => {
     write_file("a.stand", @stand)
-    write_file("a.show", @show)
+    write_file(@show_name, @show)
     result = run_command(arguments)
   })
 
