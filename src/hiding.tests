@@ -1,6 +1,6 @@
 // These tests run the real main on a simulated machine.
 import server/scenarios
-import ./samples { Files }
+import ./samples { Files, scene_of }
 
 const split_stand = "rows 7-1 seats 5 aisle 2 seats 7"
 
@@ -81,9 +81,8 @@ test "check tells of more hidden spots than as written, and not of as many" with
     """
 }
 
-// The scene's first line is line 8.
 fn expect_hidden(layout: Str, layers: Str, warnings: [Str]) {
-  files = Files(layout, "scene Um\n{layers}\nhold 2s\n")
+  files = Files(layout, scene_of(layers))
   found = files.output_of("check a.stand a.show").lines().filter(line => line.contains(" hidden "))
   expect found.join("\n") == warnings.map(warning => "  line {warning}").join("\n")
 }

@@ -1,7 +1,6 @@
 // The limits on the size of a stand and of a show.
 import tasks
-import server/scenarios { CommandResult, run_command, write_file }
-import ./main as program
+import server/scenarios { CommandResult }
 import ./samples { Files }
 import ./script { Mistake }
 import ./show_file
@@ -22,12 +21,6 @@ const show_heading = """
   fill verde
 
   """
-
-fn run_on(command: Str, layout: Str, showing: Str) -> CommandResult {
-  write_file("a.stand", stand_heading + layout)
-  write_file("a.show", show_heading + showing)
-  run_command("{command} a.stand a.show")
-}
 
 test "every command refuses a mistyped size, and names its line" with scenarios {
   (layout, showing, refusal) = each(
@@ -50,46 +43,42 @@ test "every command refuses a mistyped size, and names its line" with scenarios 
       "hold 2s",
       "a.stand:3: there's no row 4 above this line",
     ),
-    ("row A seats 1", "wave right branco width 2000000000 by 1 every 1s", "a.show:7: {too_long}"),
-    ("row A seats 1", "wave right branco width 9999 by 1 every 1s", "a.show:7: {too_long}"),
+    ("row A seats 1", "wave right branco width 2000000000 by 1 every 1s", "a.show:9: {too_long}"),
+    ("row A seats 1", "wave right branco width 9999 by 1 every 1s", "a.show:9: {too_long}"),
   )
-  scenarios.run(program.main, autostart: false, () => {
-    for command in ["check", "plan", "preview", "cards", "packing"] {
-      expect run_on(command, layout, showing)
-        == CommandResult { exit_code: 1, stderr: "mosaic: {refusal}\n" }
-    }
-  })
+  files = Files(layout, "scene Um\nfill verde\n{showing}")
+  for command in ["check", "plan", "preview", "cards", "packing"] {
+    expect files.run("{command} a.stand a.show")
+      == CommandResult { exit_code: 1, stderr: "mosaic: {refusal}\n" }
+  }
 }
 
 test "a stand may have exactly 2,000 columns and 200 rows, with any numbers" with scenarios {
-  scenarios.run(program.main, autostart: false, () => {
-    layout = "row A seats 1 aisle 1997 seats 5001-5002\nrows 1199-1001 gap 2000"
-    stdout = """
-      CARD 1 (3 seats)
-      row A: 1, 5001-5002
-      sheet 1: verde/-
-        cue 1  0:00  raise  verde  sheet 1
-        cue 2  0:02  lower
+  layout = "row A seats 1 aisle 1997 seats 5001-5002\nrows 1199-1001 gap 2000"
+  stdout = """
+    CARD 1 (3 seats)
+    row A: 1, 5001-5002
+    sheet 1: verde/-
+      cue 1  0:00  raise  verde  sheet 1
+      cue 2  0:02  lower
 
-      """
-    expect run_on("cards", layout, "hold 2s") == CommandResult { stdout }
-  })
+    """
+  files = Files(layout, "scene Um\nfill verde\nhold 2s")
+  expect files.run("cards a.stand a.show") == CommandResult { stdout }
 }
 
 test "a show may have exactly 10,000 cues" with scenarios {
-  scenarios.run(program.main, autostart: false, () => {
-    stdout = """
-      CARD 1 (1 seat)
-      row A: 1
-      sheet 1: verde/branco
-        cue 1      0:00    raise    branco  sheet 1
-        cue 9999   166:38  flip to  verde   sheet 1
-        cue 10000  166:39  lower
+  stdout = """
+    CARD 1 (1 seat)
+    row A: 1
+    sheet 1: verde/branco
+      cue 1      0:00    raise    branco  sheet 1
+      cue 9999   166:38  flip to  verde   sheet 1
+      cue 10000  166:39  lower
 
-      """
-    expect run_on("cards", "row A seats 1", "wave right branco width 9998 by 1 every 1s")
-      == CommandResult { stdout }
-  })
+    """
+  files = Files("row A seats 1", "scene Um\nfill verde\nwave right branco width 9998 by 1 every 1s")
+  expect files.run("cards a.stand a.show") == CommandResult { stdout }
 }
 
 // What's wrong with the two files, if anything. Reading them has to take little memory.

@@ -63,6 +63,9 @@ const four_colors = """
 
   """
 
+// A scene that draws these layers and holds them. In a show of its own, they start at line 8.
+pub fn scene_of(layers: Str) -> Text { "scene Um\n{layers}\nhold 2s\n" }
+
 // What's in a test's stand file and its show file.
 pub data Files { stand: Text, show: Text, show_name: Text = "a.show" }
 
@@ -86,13 +89,6 @@ pub fn Files.run(self, arguments: Str) -> CommandResult {
 // What a command prints, which has to succeed with just this on standard error.
 pub fn Files.output_of(self, arguments: Str, stderr: Str = "") -> Text {
   result = @run(arguments)
-  expect result == CommandResult { stdout: result.stdout, stderr }
-  result.stdout
-}
-
-// What a command prints, which has to succeed with just this on standard error.
-pub fn output_of(arguments: Str, stderr: Str = "") -> Text {
-  result = run_command(arguments)
   expect result == CommandResult { stdout: result.stdout, stderr }
   result.stdout
 }
