@@ -1,12 +1,12 @@
 import ./figures { Stamp }
 import ./model_picture { Art, Drawing, Place }
 import ./model_stand { Layout, Small, Stairs, Venue }
-import ./samples { stamps_of }
+import ./samples { stamps_of, stand_of }
 
 type Offset = Int where -6 <= it <= 6
 
 fn lost_on(layout: Str, stamp: Stamp, shift: Shift) -> i128 {
-  Crowd(stand.parse("stand Norte\n{layout}")).lost(stamp.blocks(), shift)
+  Crowd(stand_of(layout)).lost(stamp.blocks(), shift)
 }
 
 test "a spot is lost in an aisle, on an unusable seat, past a row's end and off each edge" {

@@ -16,20 +16,20 @@ test "art is scaled and centered, and its dots are transparent" {
   expect picture_of("fill verde\nart scale 2\nA.\n.B\nend", 6, 4) == "VAAVVV VAAVVV VVVBBV VVVBBV"
 }
 
-expect mistake_in("scene S\nart\nVV") == Mistake { line: 7, message: "this art has no `end`" }
-expect mistake_in("scene S\nart\nend") == Mistake { line: 7, message: "this art is empty" }
+expect mistake_in("scene S\nart\nVV") == Mistake { line: 8, message: "this art has no `end`" }
+expect mistake_in("scene S\nart\nend") == Mistake { line: 8, message: "this art is empty" }
 
 expect mistake_in("scene S\nart\nVX\nend")
-  == Mistake { line: 8, message: "expected colors' letters and dots, or `end`, but found \"VX\"" }
+  == Mistake { line: 9, message: "expected colors' letters and dots, or `end`, but found \"VX\"" }
 
 test "art that's spaced out with blanks in place of dots is refused, and not skewed" {
   expect mistake_in("scene S\nart\n  V\n VVV\nVVVVV\nend\nhold 2s") == Mistake {
-    line: 9,
+    line: 10,
     message: "this row doesn't line up with the one above: use dots for see-through pixels",
   }
 
   expect mistake_in("scene S\nart\nVV\n\nVV\nend\nhold 2s") == Mistake {
-    line: 10,
+    line: 11,
     message: "there's a blank line above this row: use a dot for an empty row",
   }
 }

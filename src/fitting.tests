@@ -95,13 +95,13 @@ test "fit takes two whole numbers from 0 to 40, and comes last" {
     ("fit 1 1 scale 2", `expected the end of the line, but found "scale"`),
   )
   expect mistake_in("scene S\n{statement} {ending}{rest}\nhold 2s")
-    == if message == "" { none } else { some(Mistake { line: 7, message }) }
+    == if message == "" { none } else { some(Mistake { line: 8, message }) }
 }
 
 test "no other statement takes fit" {
   statement = each("fill verde", "box 1 1 verde", "oval 1 1 verde at 1 1", "hold 2s")
   expect mistake_in("scene S\n{statement} fit 1 1\nhold 2s")
-    == Mistake { line: 7, message: `expected the end of the line, but found "fit"` }
+    == Mistake { line: 8, message: `expected the end of the line, but found "fit"` }
 }
 
 // All that check prints, for a show of one scene with two different cards.

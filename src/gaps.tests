@@ -1,9 +1,9 @@
 import server/scenarios
-import ./samples { Files, picture_of, show_of }
+import ./samples { Files, picture_of, scene_of, show_of, stand_of }
 
 fn warnings_for(layers: Str, layout: Str) -> List<Text> {
-  seating = stand.parse("stand Norte\n{layout}")
-  design = show_of("scene S\n{layers}\nhold 2s", seating.extent.width, seating.extent.height)
+  seating = stand_of(layout)
+  design = show_of(scene_of(layers), seating.extent.width, seating.extent.height)
   warnings(design, seating).map(warning => warning.message)
 }
 
@@ -11,14 +11,14 @@ const split_stand = "rows 7-1 seats 8 aisle 1 seats 6"
 
 test "a letter's stem falls into an aisle, unless the aisle is between letters" {
   expect warnings_for("text ET verde at 1 1", split_stand)
-    == [`in S, T (character 2 of "ET") loses 7 of 11 spots (7 in an aisle), from row 7 column 9`]
+    == [`in Um, T (character 2 of "ET") loses 7 of 11 spots (7 in an aisle), from row 7 column 9`]
   expect warnings_for("text ET verde at 4 1", split_stand).is_empty()
 }
 
 test "each kind of gap is named" {
   layout = "row B seats 2 aisle 1 seats 1\nrow A gap 1 seats 2\nunusable row B seats 2"
   expect warnings_for("art\nVVVV\nVVVV\nend", layout) == [
-    "in S, the art loses 4 of 8 spots (1 in an aisle, 1 on an unusable seat, "
+    "in Um, the art loses 4 of 8 spots (1 in an aisle, 1 on an unusable seat, "
       + "2 past the end of a row), from row B column 2",
   ]
 }
@@ -26,17 +26,17 @@ test "each kind of gap is named" {
 test "a stripe or a figure may cross an aisle, but not lose half of itself" {
   expect warnings_for("fill verde\nbox 3 2 branco at 8 1", split_stand).is_empty()
   expect warnings_for("box 2 2 branco at 8 1", split_stand)
-    == ["in S, the box loses 2 of 4 spots (2 in an aisle), from row 7 column 9"]
+    == ["in Um, the box loses 2 of 4 spots (2 in an aisle), from row 7 column 9"]
   expect warnings_for("stripes vertical 3 verde branco", split_stand).is_empty()
   expect warnings_for("stripes vertical 1 verde branco", split_stand)
-    == ["in S, stripe 9 loses 7 of 7 spots (7 in an aisle), from row 7 column 9"]
+    == ["in Um, stripe 9 loses 7 of 7 spots (7 in an aisle), from row 7 column 9"]
 }
 
 test "stripes are lost on a walkway, but not beyond a short row" {
   expect warnings_for(
     "stripes horizontal 1 verde branco",
     "row B seats 4\nrow W gap 4\nrow A seats 1",
-  ) == ["in S, stripe 2 loses 4 of 4 spots (4 in an aisle), from row W column 1"]
+  ) == ["in Um, stripe 2 loses 4 of 4 spots (4 in an aisle), from row W column 1"]
 }
 
 test "a frame may lose a whole side, and a flag a stripe that's past the ends of the rows" {
@@ -48,9 +48,9 @@ test "a frame may lose a whole side, and a flag a stripe that's past the ends of
 
 test "what runs off the edge is reported, even if it's only an accent" {
   expect warnings_for("text É verde at 1 1", split_stand)
-    == [`in S, É (character 1 of "É") runs off the edge of the stand`]
+    == [`in Um, É (character 1 of "É") runs off the edge of the stand`]
   expect warnings_for("oval 3 3 verde at 99 1", split_stand)
-    == ["in S, the oval runs off the edge of the stand"]
+    == ["in Um, the oval runs off the edge of the stand"]
   expect warnings_for("text \"I \" verde at 13 1", split_stand).is_empty()
 }
 
@@ -58,7 +58,7 @@ test "a large letter that's cut off by one seat or one row is reported" {
   layout = "rows 14-1 seats 10"
   expect warnings_for("text T verde scale 2 at 1 1", layout).is_empty()
   expect warnings_for("text T verde scale 2 at {each("2 1", "1 2")}", layout)
-    == [`in S, T (character 1 of "T") runs off the edge of the stand`]
+    == [`in Um, T (character 1 of "T") runs off the edge of the stand`]
 }
 
 test "a detail that's painted over loses nothing" {
@@ -68,12 +68,12 @@ test "a detail that's painted over loses nothing" {
 test "wherever a letter is put, there's a warning exactly if the fans show less than all of it" {
   letter = each("A", "Ç", "Õ", "!", "L")
   layout = "rows 12-7 seats 6 aisle 1 seats 7\nrows 6-1 gap 1 seats 5 aisle 1 seats 6\nunusable row 6 seats 8"
-  seating = stand.parse("stand Norte\n{layout}")
+  seating = stand_of(layout)
   ink = picture_of("text {letter} verde", 20, 20).count("V")
   for column in 1..=15 {
     for row in 1..=13 {
       layers = "text {letter} verde at {column} {row}"
-      design = show_of("scene S\n{layers}\nhold 2s", 14, 12)
+      design = show_of(scene_of(layers), 14, 12)
       shown = seating.usable_seats().count(seat => design.track(seat.spot)[0] is not none)
       expect warnings_for(layers, layout).is_empty() == (shown == ink)
     }

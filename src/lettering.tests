@@ -140,10 +140,10 @@ test "lettering goes by what can be seen in the file" {
   letter = each("A", "ç", "#", "♥", "★")
   expect picture_of("text \"{unseen}{letter}{unseen}{space}!\" verde", 14, 11)
     == picture_of("text \"{letter} !\" verde", 14, 11)
-  expect mistake_in("scene S\ntext {unseen} verde\nhold 2s")?.line == 7
+  expect mistake_in("scene S\ntext {unseen} verde\nhold 2s")?.line == 8
 }
 
 expect picture_of("text - verde scale 2", 8, 4) == "........ .VVVVVV. .VVVVVV. ........"
 
 expect mistake_in("scene S\ntext a€ verde")
-  == Mistake { line: 7, message: "the font has no €: draw it as `art`" }
+  == Mistake { line: 8, message: "the font has no €: draw it as `art`" }

@@ -1,26 +1,11 @@
 // The limits on the size of a stand and of a show.
-import tasks
 import server/scenarios { CommandResult }
-import ./samples { Files }
+import ./samples { Files, mistake_in }
 import ./script { Mistake }
-import ./show_file
-import ./stand
 
 const too_wide = "a row can have at most 2,000 columns"
 const too_tall = "a stand can have at most 200 rows"
 const too_long = "a show can have at most 10,000 cues"
-
-// With this, a stand's own lines start at 2, and a show's at 7.
-const stand_heading = "stand Norte\n"
-const show_heading = """
-  show Teste
-  limit 1s
-  color V verde #009c3b
-  color B branco #ffffff
-  scene Um
-  fill verde
-
-  """
 
 test "every command refuses a mistyped size, and names its line" with scenarios {
   (layout, showing, refusal) = each(
@@ -81,15 +66,6 @@ test "a show may have exactly 10,000 cues" with scenarios {
   expect files.run("cards a.stand a.show") == CommandResult { stdout }
 }
 
-// What's wrong with the two files, if anything. Reading them has to take little memory.
-fn mistake_in(layout: Str, showing: Str = "hold 2s") -> Mistake? {
-  tasks.isolated(limits: tasks.Limits { memory: 64 << 20 }, () => {
-    seating = stand.parse(stand_heading + layout) catch e { return some(e) }
-    _ = show_file.parse(show_heading + showing, seating.extent) catch e { return some(e) }
-    none
-  })
-}
-
 fn refusal_if(is_over: Bool, line: Int, message: Str) -> Mistake? {
   if is_over { Mistake { line, message } } else { none }
 }
@@ -107,16 +83,17 @@ test "a row is refused exactly if its seats, aisles and gaps come to over 2,000"
   )
   columns = each(2000, 2001)
   stretch = each(stretches).replace("N", "{columns - others}")
-  expect mistake_in("row Z seats 2000\n{each("row A", "rows 1-2")} {before} {stretch} {after}")
-    == refusal_if(columns > 2000, 3, too_wide)
+  expect mistake_in(
+    layout: "row Z seats 2000\n{each("row A", "rows 1-2")} {before} {stretch} {after}"
+  ) == refusal_if(columns > 2000, 3, too_wide)
 }
 
 test "a stand is refused at the first line that takes it over 200 rows" {
   (names, added) = each(("row X", 1), ("rows A-Z", 26), ("rows C-A", 3), ("rows 1199-1001", 199))
   rows = each(200, 201)
   layout = "rows 1-{rows - added} seats 1\n{names} {each("seats 1", "gap 1")}"
-  expect mistake_in(layout) == refusal_if(rows > 200, 3, too_tall)
-  expect mistake_in("{layout}\nrow Extra seats 1")
+  expect mistake_in(layout: layout) == refusal_if(rows > 200, 3, too_tall)
+  expect mistake_in(layout: "{layout}\nrow Extra seats 1")
     == Mistake { line: if rows > 200 { 3 } else { 4 }, message: too_tall }
 }
 
@@ -132,8 +109,8 @@ test "a show is refused at the line that leaves no room for the last of 10,000 c
 
   // This wave takes a cue more than its width. A `hold` that only lengthens a cue takes none.
   opening = "wave down branco width {cues - added - 2} by 1 every 1s\nhold 1s\n"
-  expect mistake_in("row A seats 10", "{opening}scene Dois\n{statement}\nhold 1s")
-    == refusal_if(cues > 10_000, 10, too_long)
+  expect mistake_in("scene Um\n{opening}scene Dois\n{statement}\nhold 1s", "row A seats 10")
+    == refusal_if(cues > 10_000, 11, too_long)
 }
 
 // These go past 32 bits, past 64 and past 128.
@@ -149,17 +126,18 @@ const huge_numbers: List<Text> = [
 test "a size past a limit gets that limit's refusal, however large the number" {
   huge = each(huge_numbers)
   for stretch in stretches {
-    expect mistake_in("row A seats 5001-5002 {stretch.replace("N", huge)}")
+    expect mistake_in(layout: "row A seats 5001-5002 {stretch.replace("N", huge)}")
       == Mistake { line: 2, message: too_wide }
   }
 
   for range in ["1-{huge}", "{huge}-1"] {
-    expect mistake_in("row A seats 1\nrows {range} gap 1") == Mistake { line: 3, message: too_tall }
+    expect mistake_in(layout: "row A seats 1\nrows {range} gap 1")
+      == Mistake { line: 3, message: too_tall }
   }
 
   for stride in [1, 10_000] {
-    expect mistake_in("row A seats 1", "wave up branco width {huge} by {stride} every 1s")
-      == Mistake { line: 7, message: too_long }
+    expect mistake_in("scene Um\nwave up branco width {huge} by {stride} every 1s", "row A seats 1")
+      == Mistake { line: 8, message: too_long }
   }
 }
 
@@ -172,7 +150,8 @@ test "a huge range in `unusable` is refused for the first row or seat that doesn
     ("rows {huge}-1 seats 1", "there's no row {huge} above this line"),
     ("rows 2-{huge} seats 1999-{huge}", "row 2 has no seat 2001"),
   )
-  expect mistake_in("rows 1-2 seats 2000\nunusable {statement}") == Mistake { line: 3, message }
+  expect mistake_in(layout: "rows 1-2 seats 2000\nunusable {statement}")
+    == Mistake { line: 3, message }
 }
 
 test "a huge range's missing row is named with its zeros" with scenarios {
@@ -194,14 +173,14 @@ test "a huge number is good wherever it adds no columns, rows or cues" {
     "wipe right by N every Ns",
     "wave right branco width N by N every Ns",
   )
-  expect mistake_in(layout, showing.replace("N", "2147483647")) is none
+  expect mistake_in("scene Um\n" + showing.replace("N", "2147483647"), layout) is none
 }
 
 test "a short range of numbers over 2,147,483,647 is a mistake, but not one of size" {
   range = each("2147483647-2147483648", "{"9".repeat(30)}-{"9".repeat(29)}8")
-  expect mistake_in("row A seats {range}")?.message
+  expect mistake_in(layout: "row A seats {range}")?.message
     == "expected a count such as 20, or numbers such as 101-120, but found \"{range}\""
-  expect mistake_in("rows {range} seats 1")?.message
+  expect mistake_in(layout: "rows {range} seats 1")?.message
     == "expected rows such as 20-1 or A-F, but found \"{range}\""
 }
 
@@ -224,12 +203,13 @@ const ranged_numbers: List<(Text, Text)> = [
 test "a refusal never asks for a number that would be refused in its turn" {
   (layout, showing) = each(ranged_numbers)
   wrong = each("x", "-1", "1.5")
-  refusal = mistake_in(layout.replace("N", wrong), showing.replace("N", wrong))
+  refusal = mistake_in("scene Um\n" + showing.replace("N", wrong), layout.replace("N", wrong))
     else panic("it was accepted")
   [.., "from", least, "to", most, "but", "found", _] =
     refusal.message.words().list() else panic("the refusal gives a range")
   for number in [least, most] {
     digits = number.replace(",", "")
-    expect mistake_in(layout.replace("N", digits), showing.replace("N", digits)) is none
+    expect mistake_in("scene Um\n" + showing.replace("N", digits), layout.replace("N", digits))
+      is none
   }
 }

@@ -11,7 +11,7 @@ fn fills(colors: Str) -> Text {
 }
 
 test "a pair may stand wherever a color may, and keeps the order that it's written in" {
-  pairs = "color Z \"azul claro\" #8080ff\npair \"azul  claro\" verde\npair branco amarelo\n"
+  pairs = "color C \"azul claro\" #8080ff\npair \"azul  claro\" verde\npair branco amarelo\n"
   statements = each(
     "{pairs}scene S\nfill verde\nhold 2s",
     "scene S\n{pairs}fill verde\nhold 2s",
@@ -19,7 +19,7 @@ test "a pair may stand wherever a color may, and keeps the order that it's writt
     "scene S\nfill verde\nhold 2s\n{pairs}",
   )
   expect show_of(statements, 1, 1).pairs.sheets
-    == [Sheet { front: 3, back: 0 }, Sheet { front: 1, back: 2 }]
+    == [Sheet { front: 4, back: 0 }, Sheet { front: 3, back: 1 }]
 }
 
 test "a pair takes exactly two colors, which are declared before it" {
@@ -30,7 +30,7 @@ test "a pair takes exactly two colors, which are declared before it" {
     ("pair down verde", `expected a declared color, but found "down"`),
     ("pair verde roxo\ncolor R roxo #8000ff", `expected a declared color, but found "roxo"`),
   )
-  expect mistake_in(statements) == Mistake { line: 6, message }
+  expect mistake_in(statements) == Mistake { line: 7, message }
 }
 
 test "a color is in one pair at most, on either side" {
@@ -44,7 +44,7 @@ test "a color is in one pair at most, on either side" {
     ("amarelo amarelo", "amarelo"),
   )
   expect mistake_in("pair verde branco\npair {colors}")
-    == Mistake { line: 7, message: "{repeated} is already in a pair" }
+    == Mistake { line: 8, message: "{repeated} is already in a pair" }
 }
 
 test "a wrong pair is refused with its line" with scenarios {

@@ -1,8 +1,8 @@
 import tasks
-import ./samples { show_of }
+import ./samples { show_of, stand_of }
 
 fn plan_of(scenes: Str, layout: Str) -> Plan {
-  seating = stand.parse("stand Norte\n{layout}")
+  seating = stand_of(layout)
   compile(show_of(scenes, seating.extent.width, seating.extent.height), seating.usable_seats())
 }
 
@@ -19,7 +19,7 @@ const flash = """
   hold 2s
   scene T
   stripes vertical 1 verde branco
-  hold 1.9s
+  hold 0.9s
   scene U
   fill verde
   hold 2s
@@ -39,7 +39,7 @@ test "the limit is for each fan, so a quick cue is fine where nobody has to foll
 }
 
 test "lowering the sheet at the end is a change too" {
-  expect plan_of("scene S\nfill verde\nhold 1s", "row A seats 1") fails TooFast {
+  expect plan_of("scene S\nfill verde\nhold 0.5s", "row A seats 1") fails TooFast {
     earlier: 0,
     later: 1,
     ..,

@@ -1,59 +1,16 @@
 // Helpers that several modules' tests share.
+import tasks
 import server/scenarios { CommandResult, run_command, write_file }
 import ./figures { Stamp }
 import ./main as program
 import ./script { Mistake }
 import ./show { Show }
 import ./show_file
-import ./stand { Extent, Spot }
+import ./stand { Extent, Spot, Stand }
 
-// It has five lines, so a test's own lines start at 6.
-pub const heading = """
-  show Final
-  limit 2s
-  color V verde #008000
-  color B branco #ffffff
-  color A amarelo #ffdd00
-
-  """
-
-pub fn show_of(scenes: Str, width: Int, height: Int) -> Show {
-  show_file.parse(heading + scenes, Extent { width, height })
-}
-
-// Draws each cue of the design in the colors' letters, with a space between rows.
-pub fn frames(scenes: Str, width: Int, height: Int) -> List<Text> {
-  design = show_of(scenes, width, height)
-  var drawn: List<Text> = List.filled(design.cues.size, "")
-  for y in 0..height {
-    for x in 0..width {
-      for cue, shown in design.track(Spot { x, y }) {
-        if x == 0 and y > 0 { drawn[cue].add(" ") }
-        drawn[cue].push_char(shown.map(color => design.palette.inks[color].letter) else '.')
-      }
-    }
-  }
-
-  drawn
-}
-
-pub fn picture_of(layers: Str, width: Int, height: Int) -> Text {
-  frames("scene S\n{layers}\nhold 2s", width, height)[0]
-}
-
-// The letters and the art that these lines draw.
-pub fn stamps_of(layers: Str) -> List<Stamp> {
-  show_of("scene S\n{layers}\nhold 2s", 10, 10).scenes[0].picture.layers.filter_map(layer => {
-    if layer.shape is :stamp(stamp) { some(stamp) } else { none }
-  })
-}
-
-pub fn mistake_in(scenes: Str) -> Mistake? {
-  _ = show_of(scenes, 10, 10) catch e { return e }
-  none
-}
-
-const four_colors = """
+// Unless a test gives a whole file, its layout starts at line 2 and its statements at line 7.
+const stand_heading = "stand Norte\n"
+const show_heading = """
   show Teste
   limit 1s
   color V verde #009c3b
@@ -69,9 +26,8 @@ pub fn scene_of(layers: Str) -> Text { "scene Um\n{layers}\nhold 2s\n" }
 // What's in a test's stand file and its show file.
 pub data Files { stand: Text, show: Text, show_name: Text = "a.show" }
 
-// The layout starts at line 2 of the stand file, and the statements at line 7 of the show file.
 pub fn Files.new(layout: Str, statements: Str) -> Files {
-  Files { stand: "stand Norte\n{layout}\n", show: four_colors + statements }
+  Files { stand: "{stand_heading}{layout}\n", show: show_heading + statements }
 }
 
 // Runs the real main on a simulated machine, where the files are a.stand and a.show.
@@ -91,6 +47,51 @@ pub fn Files.output_of(self, arguments: Str, stderr: Str = "") -> Text {
   result = @run(arguments)
   expect result == CommandResult { stdout: result.stdout, stderr }
   result.stdout
+}
+
+pub fn stand_of(layout: Str) -> Stand { stand.parse(stand_heading + layout) }
+
+pub fn show_of(scenes: Str, width: Int, height: Int) -> Show {
+  show_file.parse(show_heading + scenes, Extent { width, height })
+}
+
+// Draws each cue of the design in the colors' letters, with a space between rows.
+pub fn frames(scenes: Str, width: Int, height: Int) -> List<Text> {
+  design = show_of(scenes, width, height)
+  var drawn: List<Text> = List.filled(design.cues.size, "")
+  for y in 0..height {
+    for x in 0..width {
+      for cue, shown in design.track(Spot { x, y }) {
+        if x == 0 and y > 0 { drawn[cue].add(" ") }
+        drawn[cue].push_char(shown.map(color => design.palette.inks[color].letter) else '.')
+      }
+    }
+  }
+
+  drawn
+}
+
+pub fn picture_of(layers: Str, width: Int, height: Int) -> Text {
+  frames(scene_of(layers), width, height)[0]
+}
+
+// The letters and the art that these lines draw.
+pub fn stamps_of(layers: Str) -> List<Stamp> {
+  show_of(scene_of(layers), 10, 10).scenes[0].picture.layers.filter_map(layer => {
+    if layer.shape is :stamp(stamp) { some(stamp) } else { none }
+  })
+}
+
+// What's wrong with the two files, if anything. Reading them has to take little memory.
+pub fn mistake_in(
+  statements: Str = "scene Um\nhold 2s",
+  layout: Str = "rows 10-1 seats 10",
+) -> Mistake? {
+  tasks.isolated(limits: tasks.Limits { memory: 64 << 20 }, () => {
+    Extent { width, height } = stand_of(layout).extent catch e { return some(e) }
+    _ = show_of(statements, width, height) catch e { return some(e) }
+    none
+  })
 }
 
 // Ways to type a name of two words that all read the same in print.

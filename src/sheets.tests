@@ -42,7 +42,7 @@ test "where no pair is split, the other colors are packed as if they were the on
   wanted: List<(Set<FewColors>, u8)>,
 ) {
   // The pair is of colors 1 and 0.
-  pairs = show_of("pair branco verde\nscene S\nhold 2s", 1, 1).pairs
+  pairs = show_of("pair amarelo verde\nscene S\nhold 2s", 1, 1).pairs
   var demands = List<Demand>(), rest = List<Demand>()
   for (drawn, seats) in wanted {
     var colors: List<Color> = drawn.map(color => color)

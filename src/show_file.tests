@@ -18,62 +18,62 @@ test "holds add up" {
 
 test "however a color's name is spaced, it's the same color" {
   (one, other) = (each(spellings("azul", "claro")), each(spellings("azul", "claro")))
-  expect frames("color Z {one} #8080ff\nscene S\nfill {other}\nhold 2s", 1, 1)[0] == "Z"
-  expect mistake_in("color Z {one} #8080ff\ncolor C {other} #0000ff")
-    == Mistake { line: 7, message: "two colors are named azul claro" }
+  expect frames("color L {one} #8080ff\nscene S\nfill {other}\nhold 2s", 1, 1)[0] == "L"
+  expect mistake_in("color L {one} #8080ff\ncolor C {other} #0000ff")
+    == Mistake { line: 8, message: "two colors are named azul claro" }
 }
 
 test "mistakes name their line" {
   (scenes, line, message) = each(
-    ("fill verde", 6, "a `scene` line has to come first"),
-    ("hold 2s", 6, "a `scene` line has to come first"),
-    ("scene S\nscene T", 6, "this scene is never shown: give it a `hold`"),
-    ("scene S\nhold 2s\nscene T", 8, "this scene is never shown: give it a `hold`"),
+    ("fill verde", 7, "a `scene` line has to come first"),
+    ("hold 2s", 7, "a `scene` line has to come first"),
+    ("scene S\nscene T", 7, "this scene is never shown: give it a `hold`"),
+    ("scene S\nhold 2s\nscene T", 9, "this scene is never shown: give it a `hold`"),
     (
       "scene S\nhold 2s\nfill verde",
-      8,
+      9,
       "this scene is already showing: start a new one to draw more",
     ),
-    ("scene S\nfill roxo", 7, `expected a declared color, but found "roxo"`),
-    ("scene S\nfill verde branco", 7, `expected the end of the line, but found "branco"`),
-    ("scene S\nstripes vertical 2 verde", 7, "expected a declared color, but the line ends"),
+    ("scene S\nfill roxo", 8, `expected a declared color, but found "roxo"`),
+    ("scene S\nfill verde branco", 8, `expected the end of the line, but found "branco"`),
+    ("scene S\nstripes vertical 2 verde", 8, "expected a declared color, but the line ends"),
     (
       "scene S\nhold 900000000000000000s\nhold 900000000000000000s",
-      8,
+      9,
       "the show is too long to time",
     ),
-    ("show Outro", 6, "the show already has a title"),
+    ("show Outro", 7, "the show already has a title"),
     (
       "scene S\nhold 2s\nhodl 2s",
-      8,
+      9,
       `expected a statement such as scene, stripes or hold, but found "hodl"`,
     ),
     (
       "color RR roxo #8000ff",
-      6,
+      7,
       `expected one letter or digit to stand for the color, but found "RR"`,
     ),
     (
       "color . roxo #8000ff",
-      6,
+      7,
       `expected one letter or digit to stand for the color, but found "."`,
     ),
     (
       "color R - #8000ff",
-      6,
+      7,
       "sheets are listed like verde/branco or verde/-, so - can't name a color",
     ),
-    ("limit 1s", 6, "the show already has a limit"),
-    ("color V vinho #800000", 6, "two colors have the letter V"),
-    ("color G verde #008000", 6, "two colors are named verde"),
-    (`color R "verde " #ff0000`, 6, "two colors are named verde"),
-    ("color D down #008000", 6, `"down" means no sheet, so it can't name a color`),
+    ("limit 1s", 7, "the show already has a limit"),
+    ("color V vinho #800000", 7, "two colors have the letter V"),
+    ("color G verde #008000", 7, "two colors are named verde"),
+    (`color R "verde " #ff0000`, 7, "two colors are named verde"),
+    ("color D down #008000", 7, `"down" means no sheet, so it can't name a color`),
     (
       "color C a/b #008000",
-      6,
+      7,
       "sheets are listed like verde/branco or verde/-, so a/b can't name a color",
     ),
-    ("color R roxo #80f", 6, `expected a color such as #0a7d3b, but found "#80f"`),
+    ("color R roxo #80f", 7, `expected a color such as #0a7d3b, but found "#80f"`),
   )
   expect mistake_in(scenes) == Mistake { line, message }
 }
@@ -99,10 +99,7 @@ fn tenths_in(number: Str) -> Int? {
   if thousandths > 0 and thousandths % 100 == 0 { thousandths / 100 } else { none }
 }
 
-fn refusal_of(text: Str) -> Mistake? {
-  _ = parse(text, Extent { width: 1, height: 1 }) catch e { return e }
-  none
-}
+const one_seat = Extent { width: 1, height: 1 }
 
 test "a time has only digits and at most one point, wherever it stands" {
   keys = ["", "0", "5", ".", "e", "E", "+", "-", "_", ",", "s"]
@@ -113,8 +110,12 @@ test "a time has only digits and at most one point, wherever it stands" {
   message = "expected a time above zero, such as 3s or 1.5s, but found \"{number}s\""
   for statement in ["limit", "hold", "wipe up by 1 every", "wave up down width 1 by 1 every"] {
     ending = if statement == "limit" { "hold 1s" } else { "limit 1s" }
-    expect refusal_of("show S\nscene S\n{statement} {number}s\n{ending}")
-      == if tenths is none { some(Mistake { line: 3, message }) } else { none }
+    text = "show S\nscene S\n{statement} {number}s\n{ending}"
+    if tenths is none {
+      expect parse(text, one_seat) fails Mistake { line: 3, message }
+    } else {
+      expect parse(text, one_seat) succeeds
+    }
   }
 }
 
@@ -122,7 +123,7 @@ expect mistake_in("")
   == Mistake { line: none, message: "a line such as `scene Listras` is missing" }
 
 test "the limit has to be declared" {
-  expect parse("show S\nscene S\nhold 1s", Extent { width: 1, height: 1 }) fails Mistake {
+  expect parse("show S\nscene S\nhold 1s", one_seat) fails Mistake {
     line: none,
     message: "a line such as `limit 3s` is missing",
   }

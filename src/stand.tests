@@ -1,8 +1,8 @@
-import ./samples { spellings }
+import ./samples { mistake_in, spellings, stand_of }
 
 // Draws each row with its seats' numbers, a dot for no seat and an x for an unusable one.
-fn sketch(text: Str) -> List<Text> {
-  stand = parse("stand Norte\n{text}")
+fn sketch(layout: Str) -> List<Text> {
+  stand = stand_of(layout)
   stand.rows.map(row => {
     var cells: List<Text> = List.filled(stand.extent.width, ".")
     for seat in row.seats {
@@ -63,7 +63,7 @@ test "`rows` takes two numbers or two capitals around a dash, and nothing else" 
   (first, last) = (each("", "1", "3", "A", "C", "c"), each("", "1", "3", "A", "C", "c"))
   dash = each("", "-", "--")
   are_alike = [["1", "3"], ["A", "C"]].any(kind => kind.has(first) and kind.has(last))
-  names: List<Text> = parse("stand Norte\nrows {first}{dash}{last} seats 1").rows
+  names: List<Text> = stand_of("rows {first}{dash}{last} seats 1").rows
       .map(row => row.name) catch _ {
     []
   }
@@ -103,17 +103,12 @@ test "mistakes name their line" {
     ("stand Sul", "the stand already has a name"),
     ("seat 3", `expected stand, row, rows or unusable, but found "seat"`),
   )
-  _ = parse("stand Norte\nrow A seats 2\n{text}") catch e {
-    expect e == Mistake { line: 3, message }
-    return
-  }
-
-  panic("it was accepted")
+  expect mistake_in(layout: "row A seats 2\n{text}") == Mistake { line: 3, message }
 }
 
 expect parse("row A seats 1") fails Mistake { line: none, .. }
 
-expect parse("stand Norte\nrow A seats 1\nunusable row A seats 1") fails Mistake {
+expect stand_of("row A seats 1\nunusable row A seats 1") fails Mistake {
   line: none,
   message: "the stand has no usable seats",
 }

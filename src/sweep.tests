@@ -31,7 +31,7 @@ test "a wave can be of lowered sheets" {
 }
 
 expect mistake_in("scene S\nhold 2s\nwipe up by 1 every 2s")
-  == Mistake { line: 8, message: "this scene is already showing, so there's nothing to wipe to" }
+  == Mistake { line: 9, message: "this scene is already showing, so there's nothing to wipe to" }
 
 expect mistake_in("scene S\nwave up verde width 2 by 3 every 2s")
-  == Mistake { line: 7, message: "a wave that moves by more than its width would skip seats" }
+  == Mistake { line: 8, message: "a wave that moves by more than its width would skip seats" }
