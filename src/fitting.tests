@@ -11,7 +11,7 @@ fn expect_preview(layout: Str, layers: Str, drawn: Str) {
     == "cue 1 at 0:00: Um\n{drawn}\n\ncue 2 at 0:02: sheets down\n{lowered}\n"
 }
 
-const split_stand = "rows 7-1 seats 5 aisle 2 seats 5"
+const equal_halves = "rows 7-1 seats 5 aisle 2 seats 5"
 
 test "the columns that are added to a word are shared out" with scenarios {
   layout = "rows 7-1 seats 3 aisle 1 seats 5 aisle 1 seats 3"
@@ -63,7 +63,7 @@ test "the cards follow fitted art, which goes up if that's as good" with scenari
 
 test "the limit on changes goes by the fitted picture" with scenarios {
   files =
-    Files(split_stand, scene_of("text HI branco\nhold 0.5s\nscene Dois\ntext HI branco fit 2 0"))
+    Files(equal_halves, scene_of("text HI branco\nhold 0.5s\nscene Dois\ntext HI branco fit 2 0"))
   expect files.run("packing a.stand a.show") == CommandResult {
     exit_code: 1,
     stderr: "mosaic: a.show:12: too fast for 6 seats: row 7 seat 2 would change at cue 1 "
@@ -72,7 +72,7 @@ test "the limit on changes goes by the fitted picture" with scenarios {
 }
 
 test "a reach past 40 is refused" with scenarios {
-  files = Files(split_stand, scene_of("text HI branco fit 41 0"))
+  files = Files(equal_halves, scene_of("text HI branco fit 41 0"))
   expect files.run("check a.stand a.show") == CommandResult {
     exit_code: 1,
     stderr: "mosaic: a.show:8: expected a reach from 0 to 40, but found \"41\"\n",
@@ -114,7 +114,7 @@ fn expect_check(layout: Str, layers: Str, seats: Int, sections: Str) {
 }
 
 test "check tells what moved" with scenarios {
-  expect_check(split_stand, "text HI branco fit 2 0", 70, """
+  expect_check(equal_halves, "text HI branco fit 2 0", 70, """
     WARNINGS: 0
 
     FITTED: 1
@@ -162,7 +162,7 @@ test "the words of GALO DOIDO move outward on the example's stand" with scenario
 test "every fit has a line, even if nothing moved or nothing is drawn" with scenarios {
   layers = "text ! verde fit 0 0\nfill branco\nart fit 9 9\n.\nend\nhold 2s\n"
     + "scene Dois\ntext \" ! \" verde fit 1 1"
-  expect_fits(split_stand, layers, [
+  expect_fits(equal_halves, layers, [
     "line 8: rows 0, columns ! 0, spots lost 6 (was 6)",
     "line 10: rows 0, columns art 0, spots lost 0 (was 0)",
     "line 15: rows 0, columns ! -1, spots lost 0 (was 6)",
@@ -170,7 +170,7 @@ test "every fit has a line, even if nothing moved or nothing is drawn" with scen
 }
 
 test "a letter keeps clear of where earlier text finally stands" with scenarios {
-  expect_fits(split_stand, "text ! verde at 6 1 fit 1 0\ntext ! verde at 6 1 fit 3 0", [
+  expect_fits(equal_halves, "text ! verde at 6 1 fit 1 0\ntext ! verde at 6 1 fit 3 0", [
     "line 8: rows 0, columns ! -1, spots lost 0 (was 6)",
     "line 9: rows 0, columns ! +2, spots lost 0 (was 6)",
   ])
@@ -183,18 +183,18 @@ test "art, shapes, later text and other scenes' text are in nobody's way" with s
     ("\n\n", "text ! verde at 5 1"),
     ("text ! verde at 5 1\nhold 2s\nscene Dois", ""),
   )
-  expect_fits(split_stand, "{before}\ntext ! branco at 6 1 fit 3 0\n{after}", [
+  expect_fits(equal_halves, "{before}\ntext ! branco at 6 1 fit 3 0\n{after}", [
     "line 11: rows 0, columns ! -1, spots lost 0 (was 6)",
   ])
 }
 
 test "earlier text is in the way even where it's off the stand, or painted over" with scenarios {
   layers = "text ! verde at 13 1\nfill verde\nart at 15 1 fit 9 0\nB\nend"
-  expect_fits(split_stand, layers, ["line 10: rows 0, columns art -4, spots lost 0 (was 1)"])
+  expect_fits(equal_halves, layers, ["line 10: rows 0, columns art -4, spots lost 0 (was 1)"])
 }
 
 test "the largest scale is fitted, and counted exactly" with scenarios {
-  expect_fits(split_stand, "text HH verde scale 2147483647 at 3 2 fit 40 40", [
+  expect_fits(equal_halves, "text HH verde scale 2147483647 at 3 2 fit 40 40", [
     "line 8: rows -1, columns H -2 H -2, spots lost 156,797,324,480,502,300,636 (was 156,797,324,480,502,300,658)",
   ])
 }

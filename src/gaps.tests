@@ -7,12 +7,12 @@ fn warnings_for(layers: Str, layout: Str) -> List<Text> {
   warnings(design, seating).map(warning => warning.message)
 }
 
-const split_stand = "rows 7-1 seats 8 aisle 1 seats 6"
+const aisle_at_column_9 = "rows 7-1 seats 8 aisle 1 seats 6"
 
 test "a letter's stem falls into an aisle, unless the aisle is between letters" {
-  expect warnings_for("text ET verde at 1 1", split_stand)
+  expect warnings_for("text ET verde at 1 1", aisle_at_column_9)
     == [`in Um, T (character 2 of "ET") loses 7 of 11 spots (7 in an aisle), from row 7 column 9`]
-  expect warnings_for("text ET verde at 4 1", split_stand).is_empty()
+  expect warnings_for("text ET verde at 4 1", aisle_at_column_9).is_empty()
 }
 
 test "each kind of gap is named" {
@@ -24,11 +24,11 @@ test "each kind of gap is named" {
 }
 
 test "a stripe or a figure may cross an aisle, but not lose half of itself" {
-  expect warnings_for("fill verde\nbox 3 2 branco at 8 1", split_stand).is_empty()
-  expect warnings_for("box 2 2 branco at 8 1", split_stand)
+  expect warnings_for("fill verde\nbox 3 2 branco at 8 1", aisle_at_column_9).is_empty()
+  expect warnings_for("box 2 2 branco at 8 1", aisle_at_column_9)
     == ["in Um, the box loses 2 of 4 spots (2 in an aisle), from row 7 column 9"]
-  expect warnings_for("stripes vertical 3 verde branco", split_stand).is_empty()
-  expect warnings_for("stripes vertical 1 verde branco", split_stand)
+  expect warnings_for("stripes vertical 3 verde branco", aisle_at_column_9).is_empty()
+  expect warnings_for("stripes vertical 1 verde branco", aisle_at_column_9)
     == ["in Um, stripe 9 loses 7 of 7 spots (7 in an aisle), from row 7 column 9"]
 }
 
@@ -47,11 +47,11 @@ test "a frame may lose a whole side, and a flag a stripe that's past the ends of
 }
 
 test "what runs off the edge is reported, even if it's only an accent" {
-  expect warnings_for("text É verde at 1 1", split_stand)
+  expect warnings_for("text É verde at 1 1", aisle_at_column_9)
     == [`in Um, É (character 1 of "É") runs off the edge of the stand`]
-  expect warnings_for("oval 3 3 verde at 99 1", split_stand)
+  expect warnings_for("oval 3 3 verde at 99 1", aisle_at_column_9)
     == ["in Um, the oval runs off the edge of the stand"]
-  expect warnings_for("text \"I \" verde at 13 1", split_stand).is_empty()
+  expect warnings_for("text \"I \" verde at 13 1", aisle_at_column_9).is_empty()
 }
 
 test "a large letter that's cut off by one seat or one row is reported" {
@@ -62,7 +62,7 @@ test "a large letter that's cut off by one seat or one row is reported" {
 }
 
 test "a detail that's painted over loses nothing" {
-  expect warnings_for("text ET verde at 1 1\nfill branco", split_stand).is_empty()
+  expect warnings_for("text ET verde at 1 1\nfill branco", aisle_at_column_9).is_empty()
 }
 
 test "wherever a letter is put, there's a warning exactly if the fans show less than all of it" {

@@ -2,13 +2,13 @@
 import server/scenarios
 import ./samples { Files, scene_of }
 
-const split_stand = "rows 7-1 seats 5 aisle 2 seats 7"
+const wider_on_the_right = "rows 7-1 seats 5 aisle 2 seats 7"
 
 test "whoever prints cards or packing lists is told of a letter that vanishes into a box"
     with scenarios {
   scene = "scene Um\nfill verde\nbox 5 7 branco at 1 1\ntext I branco at 5 1 fit 3 0\nhold 2s\n"
   warning = `in Um, I (character 1 of "I") has 11 spots hidden after fitting (was 2)`
-  files = Files(split_stand, scene)
+  files = Files(wider_on_the_right, scene)
   stderr = "mosaic: a.show:10: warning: {warning}\n"
   expect files.output_of("cards a.stand a.show", stderr) == """
     CARD 1 (35 seats)
@@ -57,7 +57,7 @@ test "check tells of more hidden spots than as written, and not of as many" with
     end
     hold 2s
     """
-  files = Files(split_stand, scenes)
+  files = Files(wider_on_the_right, scenes)
   expect files.output_of("check a.stand a.show") == """
     SHOW Teste, at Norte
     84 usable seats, 9 different cards, at least 1s between changes
@@ -92,17 +92,21 @@ test "a later line hides a spot whatever it draws, and an earlier one only by it
   art = "art at 6 1 fit 1 0\nB\nend"
   warning = "in Um, the art has 1 spot hidden after fitting (was 0)"
   for paint in ["branco", "verde", "down"] {
-    expect_hidden(split_stand, "{art}\nbox 1 1 {paint} at 5 1", ["8: {warning}"])
+    expect_hidden(wider_on_the_right, "{art}\nbox 1 1 {paint} at 5 1", ["8: {warning}"])
   }
 
-  expect_hidden(split_stand, "{art}\nart at 4 1\nV.\nend", [])
-  expect_hidden(split_stand, "box 1 1 branco at 5 1\n{art}", ["9: {warning}"])
-  expect_hidden(split_stand, "box 1 1 branco at 5 1\nfill {each("verde", "down")}\n{art}", [])
+  expect_hidden(wider_on_the_right, "{art}\nart at 4 1\nV.\nend", [])
+  expect_hidden(wider_on_the_right, "box 1 1 branco at 5 1\n{art}", ["9: {warning}"])
+  expect_hidden(
+    wider_on_the_right,
+    "box 1 1 branco at 5 1\nfill {each("verde", "down")}\n{art}",
+    [],
+  )
 }
 
 test "a hidden spot needn't have a seat, but has to be on the stand" with scenarios {
-  expect_hidden(split_stand, "art at 6 1 fit 1 0\nB\nend\nfill verde", [])
-  expect_hidden(split_stand, "art at 15 1 fit 1 0\nB\nend\nbox 9 1 verde at 14 1", [
+  expect_hidden(wider_on_the_right, "art at 6 1 fit 1 0\nB\nend\nfill verde", [])
+  expect_hidden(wider_on_the_right, "art at 15 1 fit 1 0\nB\nend\nbox 9 1 verde at 14 1", [
     "8: in Um, the art has 1 spot hidden after fitting (was 0)",
   ])
 }
@@ -116,13 +120,13 @@ test "a letter isn't hidden by its own line, even where it was written" with sce
 }
 
 test "other lines are taken where they finally stand" with scenarios {
-  expect_hidden(split_stand, "art at 6 1 fit 1 0\nB\nend\nart at 6 1 fit 1 0\nV\nend", [
+  expect_hidden(wider_on_the_right, "art at 6 1 fit 1 0\nB\nend\nart at 6 1 fit 1 0\nV\nend", [
     "8: in Um, the art has 1 spot hidden after fitting (was 0)",
   ])
 }
 
 test "art that stays put gets no warning when a letter moves onto it" with scenarios {
-  expect_hidden(split_stand, "art at 5 1\nV\nend\ntext ! branco at 6 1 fit 1 0", [])
+  expect_hidden(wider_on_the_right, "art at 5 1\nV\nend\ntext ! branco at 6 1 fit 1 0", [])
 }
 
 test "hidden spots are counted at the largest scale" with scenarios {

@@ -319,10 +319,10 @@ test "a show that's too fast prints no cards" with scenarios {
 }
 
 // The stem of an I falls in this stand's aisle.
-const split_stand = "rows 7-1 seats 1 aisle 1 seats 1"
+const aisle_at_column_2 = "rows 7-1 seats 1 aisle 1 seats 1"
 
 test "whoever prints cards or packing lists is told of a lost letter" with scenarios {
-  files = Files(split_stand, "scene Um\ntext I branco\nhold 2s")
+  files = Files(aisle_at_column_2, "scene Um\ntext I branco\nhold 2s")
   stderr = `mosaic: a.show:8: warning: in Um, I (character 1 of "I") loses 7 of 11 spots `
     + "(7 in an aisle), from row 7 column 2\n"
   stdout = """
@@ -349,7 +349,7 @@ test "whoever prints cards or packing lists is told of a lost letter" with scena
 test "a warning keeps all of check's words, and names its file as a refusal does" with scenarios {
   (file, shown) = each(("grande final", "grande final"), ("a\nb", `a\x0ab`))
   scene = "Canção\t\\{"o".repeat(2000)}"
-  var files = Files(split_stand, "scene \"{scene}\"\nbox 1 1 verde\nhold 2s")
+  var files = Files(aisle_at_column_2, "scene \"{scene}\"\nbox 1 1 verde\nhold 2s")
   files.show_name = file
   message = "in {scene}, the box loses 1 of 1 spot (1 in an aisle), from row 4 column 2"
   expect files.output_of("check a.stand '{file}'").contains("  line 8: {message}\n")
