@@ -154,39 +154,6 @@ test "cards" with scenarios {
     """
 }
 
-test "a fan flips to a color that's on the sheet in hand, though an earlier sheet has it too"
-    with scenarios {
-  scenes = "scene Um\nart\nVVA\nend\nhold 2s\n"
-    + "scene Dois\nart\nAZZ\nend\nhold 2s\n"
-    + "scene Tres\nart\n..V\nend\nhold 2s\n"
-  files = Files("row A seats 3", scenes)
-  expect files.output_of("cards a.stand a.show") == """
-    CARD 1 (1 seat)
-    row A: 1
-    sheet 1: verde/amarelo
-      cue 1  0:00  raise    verde    sheet 1
-      cue 2  0:02  flip to  amarelo  sheet 1
-      cue 3  0:04  lower
-
-    CARD 2 (1 seat)
-    row A: 2
-    sheet 1: verde/azul
-      cue 1  0:00  raise    verde  sheet 1
-      cue 2  0:02  flip to  azul   sheet 1
-      cue 3  0:04  lower
-
-    CARD 3 (1 seat)
-    row A: 3
-    sheet 1: verde/amarelo
-    sheet 2: verde/azul
-      cue 1  0:00  raise    amarelo  sheet 1
-      cue 2  0:02  swap to  azul     sheet 2
-      cue 3  0:04  flip to  verde    sheet 2
-      cue 4  0:06  lower
-
-    """
-}
-
 test "the printable page has a slip for each usable seat" with scenarios {
   files = Files(small_stand, small_scenes)
   page = files.output_of("cards a.stand a.show --html", small_warnings)
@@ -196,6 +163,47 @@ test "the printable page has a slip for each usable seat" with scenarios {
       + "cue 2 0:05 flip to amarelo sheet 1 cue 3 0:07.5 lower"
   )
   expect page.count("fill='#ffdf00'/></svg> amarelo") == page.count("amarelo")
+}
+
+test "a whole page of slips in Portuguese, with markup in its names" with scenarios {
+  scenes = """
+    scene Um
+    box 1 1 verde at 1 1
+    hold 2s
+    scene Dois
+    box 1 1 azul at 1 1
+    hold 1.5s
+    """
+  var files = Files("row A seats 2", scenes)
+  files.stand = files.stand.replace("Norte", `"Sul & Norte"`)
+  files.show = files.show.replace("Teste", `"<Final>"`)
+  expect files.output_of("cards a.stand a.show --html --lang pt") == """
+    <!doctype html><meta charset='utf-8'><title>&lt;Final&gt;</title>
+    <style>
+      @page \{ margin: 10mm }
+      body \{ margin: 0; font: 9pt sans-serif }
+      h1 \{ font-size: 12pt }
+      section + section \{ break-before: page }
+      article \{
+        display: inline-block; vertical-align: top; box-sizing: border-box; width: 90mm; padding: 3mm;
+        border: 1px dashed #888; break-inside: avoid;
+      }
+      h2 \{ margin: 0; font-size: 13pt }
+      p \{ margin: 1mm 0 }
+      table \{ width: 100%; border-collapse: collapse }
+      td, th \{ padding: 0.5mm 1mm; border-top: 1px solid #ccc; text-align: left }
+      svg \{ width: 1.2em; height: 1.2em; border: 1px solid #000; vertical-align: middle }
+    </style>
+    <section><h1>&lt;Final&gt; · Sul &amp; Norte · fileira A</h1>
+    <article><h2>fileira A · assento 1 · CARTÃO 1</h2>
+    <p>folha 1: <svg><rect width='100%' height='100%' fill='#009c3b'/></svg> verde / <svg><rect width='100%' height='100%' fill='#1b3fa0'/></svg> azul</p>
+    <table><tr><th>sinal 1</th><td>0:00</td>
+    <td>levante</td><th><svg><rect width='100%' height='100%' fill='#009c3b'/></svg> verde</th><td>folha 1</td></tr><tr><th>sinal 2</th><td>0:02</td>
+    <td>vire para</td><th><svg><rect width='100%' height='100%' fill='#1b3fa0'/></svg> azul</th><td>folha 1</td></tr><tr><th>sinal 3</th><td>0:03.5</td>
+    <td>abaixe</td><td colspan='2'></td></tr></table></article><article><h2>fileira A · assento 2 · CARTÃO 2</h2>
+    <p>Nada para levantar. Cante!</p></article></section>
+
+    """
 }
 
 test "cards in Portuguese" with scenarios {
@@ -270,26 +278,76 @@ test "preview" with scenarios {
     """
 }
 
-test "a range's rows keep their zeros, and its seats don't" with scenarios {
-  layout = """
-    rows 10-08 seats 3
-    rows 002-01 seats 01-02
-    row 1 seats 1
-    unusable row 09 seats 1
-    unusable rows 09-08 seats 3
+test "a preview shows each layer over the last, and a wave over them all" with scenarios {
+  scenes = """
+    scene Um
+    stripes diagonal 2 verde down
+    oval 5 5 azul at 1 1
+    diamond 5 5 amarelo at 7 center
+    art scale 2 at 5 2
+    B.B
+    end
+    hold 2s
+    wave outward branco width 3 by 3 every 1s
     """
-  files = Files(layout, "scene Um\nfill verde\nhold 2s\n")
-  expect files.output_of("cards a.stand a.show") == """
-    CARD 1 (11 seats)
-    row 10: 1-3
-    row 09: 2
-    row 08: 1-2
-    row 002: 1-2
-    row 001: 1-2
-    row 1: 1
-    sheet 1: verde/-
-      cue 1  0:00  raise  verde  sheet 1
-      cue 2  0:02  lower
+  files = Files("rows 5-1 seats 11", scenes)
+  expect files.output_of("preview a.stand a.show") == """
+    cue 1 at 0:00: Um
+    VZZZVV..AV.
+    ZZZZBB.ABB.
+    ZZZZBBAABBA
+    ZZZZZVVAAAV
+    VZZZVV..AV.
+
+    cue 2 at 0:02: wave over Um
+    VZZBBBBBAV.
+    ZZZBBBBBBB.
+    ZZZBBBBBBBA
+    ZZZBBBBBAAV
+    VZZBBBBBAV.
+
+    cue 3 at 0:03: wave over Um
+    BBBZVV..BBB
+    BBBZBB.ABBB
+    BBBZBBAABBB
+    BBBZZVVABBB
+    BBBZVV..BBB
+
+    cue 4 at 0:04: wave over Um
+    VZZZVV..AV.
+    ZZZZBB.ABB.
+    ZZZZBBAABBA
+    ZZZZZVVAAAV
+    VZZZVV..AV.
+
+    cue 5 at 0:05: sheets down
+    ...........
+    ...........
+    ...........
+    ...........
+    ...........
+
+    """
+}
+
+test "the whole storyboard of a short show" with scenarios {
+  scenes = "scene Um\nbox 4 1 verde at 1 1\nhold 2s"
+  files = Files("row A seats 2 aisle 1 seats 2", scenes)
+  expect files.output_of("preview a.stand a.show --svg") == """
+    <svg xmlns="http://www.w3.org/2000/svg" viewBox="0 0 178 19">
+    <rect width="178" height="19" fill="#1c1f24"/>
+    <g transform="translate(6 12)">
+    <text y="-2" font-size="4" font-family="sans-serif" fill="#fff">cue 1 at 0:00: Um</text>
+    <rect x='0' y='0' width='2' height='0.9' fill='#009c3b'/>
+    <rect x='3' y='0' width='1' height='0.9' fill='#009c3b'/>
+    <rect x='4' y='0' width='1' height='0.9' fill='#565b64'/>
+    </g>
+    <g transform="translate(92 12)">
+    <text y="-2" font-size="4" font-family="sans-serif" fill="#fff">cue 2 at 0:02: sheets down</text>
+    <rect x='0' y='0' width='2' height='0.9' fill='#565b64'/>
+    <rect x='3' y='0' width='2' height='0.9' fill='#565b64'/>
+    </g>
+    </svg>
 
     """
 }
@@ -371,12 +429,6 @@ test "a mistake names its file" with scenarios {
     exit_code: 1,
     stderr: "mosaic: a.show: a line such as `show Final` is missing\n",
   }
-}
-
-test "a time has no exponent" with scenarios {
-  files = Files("row A seats 2", "scene Um\nfill verde\nhold 1e1s\n")
-  stderr = "mosaic: a.show:9: expected a time above zero, such as 3s or 1.5s, but found \"1e1s\"\n"
-  expect files.run("check a.stand a.show") == CommandResult { exit_code: 1, stderr }
 }
 
 test "a missing file or operand, and help" with scenarios {

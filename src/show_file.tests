@@ -1,4 +1,5 @@
-import ./samples { frames, mistake_in, show_of, spellings }
+import server/scenarios { CommandResult }
+import ./samples { Files, frames, mistake_in, show_of, spellings }
 
 test "stripes repeat their colors, and every show ends with the sheets down" {
   expect frames("scene S\nstripes vertical 2 verde branco down\nhold 2s", 7, 1)
@@ -80,6 +81,12 @@ test "mistakes name their line" {
 
 test "a time is positive, in tenths of a second" {
   expect parse_seconds(each("0s", "-1s", "2", "1.25s", "s")) is none
+}
+
+test "a time has no exponent" with scenarios {
+  files = Files("row A seats 2", "scene Um\nfill verde\nhold 1e1s\n")
+  stderr = "mosaic: a.show:9: expected a time above zero, such as 3s or 1.5s, but found \"1e1s\"\n"
+  expect files.run("check a.stand a.show") == CommandResult { exit_code: 1, stderr }
 }
 
 // What a time is in tenths of a second, read a character at a time.

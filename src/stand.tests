@@ -1,4 +1,5 @@
-import ./samples { mistake_in, spellings, stand_of }
+import server/scenarios
+import ./samples { Files, mistake_in, spellings, stand_of }
 
 // Draws each row with its seats' numbers, a dot for no seat and an x for an unusable one.
 fn sketch(layout: Str) -> List<Text> {
@@ -52,6 +53,30 @@ test "a row with a zero is another row, and a seat with one is the same seat" {
     line: 3,
     message: "row 01 has no seat 3",
   }
+}
+
+test "a range's rows keep their zeros, and its seats don't" with scenarios {
+  layout = """
+    rows 10-08 seats 3
+    rows 002-01 seats 01-02
+    row 1 seats 1
+    unusable row 09 seats 1
+    unusable rows 09-08 seats 3
+    """
+  files = Files(layout, "scene Um\nfill verde\nhold 2s\n")
+  expect files.output_of("cards a.stand a.show") == """
+    CARD 1 (11 seats)
+    row 10: 1-3
+    row 09: 2
+    row 08: 1-2
+    row 002: 1-2
+    row 001: 1-2
+    row 1: 1
+    sheet 1: verde/-
+      cue 1  0:00  raise  verde  sheet 1
+      cue 2  0:02  lower
+
+    """
 }
 
 test "unusable seats keep their place and their number" {
