@@ -2,14 +2,11 @@
 # Fits ten lines of twenty letters at scale 3 to 80,000 seats, with the longest reach. That takes
 # under a second, and mustn't take more than a few.
 set -eu
+. "$(dirname "$0")/helpers.sh"
 
 layout='seats 40'
 for _ in $(seq 19); do layout="$layout aisle 2 seats 40"; done
 printf 'stand Anel\nrows 100-1 %s\n' "$layout" > stand
-
-check() {
-  [ "$2" = "$3" ] || { echo "$1: expected $2, but got $3"; exit 1; }
-}
 
 # The lines share a scene, and each pair is `$1` rows below the one before. `$2` has what they lose.
 fit_ten() {

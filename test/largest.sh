@@ -2,15 +2,12 @@
 # Prints the cards for 200 rows of 2,000 seats and 10,000 cues, which takes some 20 seconds. One
 # more column, row or cue has to be refused at once.
 set -eu
+. "$(dirname "$0")/helpers.sh"
 
 write_files() {
   printf 'stand Anel\nrows %s-1 seats %s\n' "$1" "$2" > stand
   printf 'show Final\nlimit 1s\ncolor V verde #008000\nscene Onda\n' > show
   printf 'box 2001 1 verde\nwave right verde width %s by 1 every 1s\n' "$3" >> show
-}
-
-check() {
-  [ "$2" = "$3" ] || { echo "$1: expected $2, but got $3"; exit 1; }
 }
 
 expect_refusal() {

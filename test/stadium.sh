@@ -1,6 +1,7 @@
 #!/bin/sh
 # Runs every command on a whole stadium: 80,000 seats, 8 colors, 10 scenes and 221 cues.
 set -eu
+. "$(dirname "$0")/helpers.sh"
 
 layout='seats 40'
 for _ in $(seq 19); do layout="$layout aisle 2 seats 40"; done
@@ -19,10 +20,6 @@ printf 'stand Anel\nrows 100-1 %s\n' "$layout" > stand
     echo "hold 5s"
   done
 } > show
-
-check() {
-  [ "$2" = "$3" ] || { echo "$1: expected $2, but got $3"; exit 1; }
-}
 
 "$PROGRAM" plan stand show > plan
 check 'seats with a card' 80000 "$(awk -F '[( ]' '/^CARD/ { n += $4 } END { print n }' plan)"
