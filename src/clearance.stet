@@ -1,6 +1,7 @@
 // Finds the moves that would put a letter on or beside earlier text. It compares whole blocks, so
 // the scale doesn't matter, and nor does whether they're on the stand.
-import ./figures { Area, Point, Reach, Shift, Stamp }
+import ./figures { Area, Point, Stamp }
+import ./moves { Reach, Shift, unmoved }
 
 // `touches` has an entry for each move within the reach, by row and then by column.
 pub type Clearance { reach: Reach, touches: List<List<Bool>> }
@@ -62,8 +63,7 @@ fn mark_contact(edit touches: List<List<Bool>>, block: Area, obstacle: Area, rea
 pub fn Clearance.allows(self, shift: Shift) -> Bool {
   claim result == ((shift.columns == 0 and shift.rows == 0) or not @bars(shift))
 
-  shift == Shift { columns: 0, rows: 0 }
-    or not @touches[shift.rows + @reach.rows][shift.columns + @reach.columns]
+  shift == unmoved or not @touches[shift.rows + @reach.rows][shift.columns + @reach.columns]
 }
 
 pub spec fn Clearance.bars(self, shift: Shift) -> Bool { is_marked(@touches, @reach, shift) }

@@ -1,7 +1,7 @@
 import ./samples { stamps_of }
 
 // Draws the moves that are allowed for the last thing that's drawn as dots, and the others as #.
-fn moves(layers: Str, reach: Reach) -> Text {
+fn allowed_moves(layers: Str, reach: Reach) -> Text {
   stamps = stamps_of(layers)
   earlier = stamps[..stamps.size - 1].flat_map(stamp => stamp.blocks())
   clearance = Clearance(stamps[stamps.size - 1].blocks(), earlier, reach)
@@ -18,22 +18,22 @@ fn moves(layers: Str, reach: Reach) -> Text {
 }
 
 test "a move may not cover earlier text or touch it, even at a corner" {
-  expect moves("text . verde at 5 1\ntext . verde at 3 1", Reach { columns: 4, rows: 2 })
+  expect allowed_moves("text . verde at 5 1\ntext . verde at 3 1", Reach { columns: 4, rows: 2 })
     == "......... .....###. .....###. .....###. ........."
 }
 
 test "a letter may stay where it's written, even on earlier text" {
-  expect moves("text . verde at 3 1\ntext . verde at 3 1", Reach { columns: 2, rows: 1 })
+  expect allowed_moves("text . verde at 3 1\ntext . verde at 3 1", Reach { columns: 2, rows: 1 })
     == ".###. .#.#. .###."
 }
 
 test "only spots count, so a dot fits inside an O" {
-  expect moves("text O verde at 1 4\ntext . verde at 2 1", Reach { columns: 2, rows: 2 })
+  expect allowed_moves("text O verde at 1 4\ntext . verde at 2 1", Reach { columns: 2, rows: 2 })
     == "##### ###.# ##..# ###.# #####"
 }
 
 test "blocks of any scale touch at their edges, on the stand or off it" {
   layers = "art scale 2147483644 at 1 1\nV\nend\nart scale 3 at 2147483647 2147483647\nV\nend"
-  expect moves(layers, Reach { columns: 3, rows: 3 })
+  expect allowed_moves(layers, Reach { columns: 3, rows: 3 })
     == "##..... ##..... ....... ....... ....... ....... ......."
 }

@@ -1,5 +1,6 @@
 // Counts the spots that have no fan to hold them up, in a time that doesn't depend on the scale.
-import ./figures { Area, Point, Shift, Stamp }
+import ./figures { Area, Point, Stamp }
+import ./moves { Shift }
 import ./stand { Extent, Seat, Stand }
 
 // `before[y][x]` is how many fans are both above row `y` and to the left of column `x`. `seats`

@@ -1,4 +1,5 @@
 // Things that are drawn at a place on the stand: plain figures, and stamps made of pixels.
+import ./moves { Reach }
 import ./palette { Color, Palette }
 import ./script { Count, Line }
 import ./stand { Extent, Spot }
@@ -19,33 +20,6 @@ pub spec fn Area.covers(self, x: Int, y: Int) -> Bool {
 
 pub fn Area.fits(self, grid: Extent) -> Bool {
   0 <= @corner.x <= grid.width - @extent.width and 0 <= @corner.y <= grid.height - @extent.height
-}
-
-// How far something is moved. Plus is right or down.
-pub data Shift { columns: Int, rows: Int }
-
-pub fn Shift.apply(self, spot: Spot) -> Spot { Spot { x: spot.x + @columns, y: spot.y + @rows } }
-
-const max_reach = 40
-
-pub type Leeway = Int where 0 <= it <= max_reach
-
-// How far `fit` may move something, to either side and up or down.
-pub data Reach { columns: Leeway, rows: Leeway }
-
-pub spec fn Reach.has(self, shift: Shift) -> Bool {
-  -@columns <= shift.columns <= @columns and -@rows <= shift.rows <= @rows
-}
-
-// Reads `fit 4 2`, if it's there.
-pub fn read_reach(edit line: Line) -> Reach? {
-  if not line.accept("fit") { return none }
-  columns = read_leeway(edit line)
-  Reach { columns, rows: read_leeway(edit line) }
-}
-
-fn read_leeway(edit line: Line) -> Leeway {
-  line.value("a reach from 0 to {max_reach}", word => Leeway.of(try word.parse_digits(10)))
 }
 
 // Where a script puts a top left corner, counted from 1. With none, the thing is centered.
@@ -223,7 +197,7 @@ pub fn read_art(
 ) -> (Stamp, Reach?) {
   scale = read_scale(edit line)
   position = read_position(edit line)
-  reach = read_reach(edit line)
+  reach = moves.read_reach(edit line)
   var pixels = List<List<Color?>>(), indent: Text? = none
   loop {
     var next = following.pop_front() else fail line.mistake("this art has no `end`")

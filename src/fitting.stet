@@ -3,7 +3,8 @@ part fitting_proofs
 
 import ./clearance { Clearance }
 import ./crowd { Crowd }
-import ./figures { Area, Origin, Reach, Shift, Stamp }
+import ./figures { Area, Origin, Stamp }
+import ./moves { Reach, Shift }
 import ./picture { Layer }
 import ./show { Show }
 import ./spacing { Letter, Score }

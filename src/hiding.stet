@@ -1,15 +1,14 @@
 // Counts the spots of a letter or art that the other lines of its scene hide.
 part hiding_proofs
 
-import ./figures { Area, Point, Shift, Stamp }
+import ./figures { Area, Point, Stamp }
+import ./moves { Shift, unmoved }
 import ./palette { Color }
 import ./picture { Layer }
 import ./stand { Extent, Spot }
 
 // How many of a layer's spots are hidden where it finally stands, and how many as it was written.
 pub data Hidden { layer: Size, now: Int, was: Int }
-
-const unmoved = Shift { columns: 0, rows: 0 }
 
 // The letters and art that fitting has hidden more of, in the order in which they're drawn.
 pub fn by_fitting(layers: [Layer], grid: Extent) -> List<Hidden> {

@@ -1,6 +1,7 @@
 // A picture is a stack of layers over the stand's whole grid. It knows nothing of aisles, so a
 // design keeps its proportions across them.
-import ./figures { Figure, Shift, Stamp }
+import ./figures { Figure, Stamp }
+import ./moves { Shift, unmoved }
 import ./palette { Color, Palette }
 import ./script { Count, Line }
 import ./stand { Spot }
@@ -12,7 +13,7 @@ pub data Stripes { slant: Slant, width: Count, paints: List<Color?> } where pain
 pub type Shape = fill(Color?) | stripes(Stripes) | figure(Figure) | stamp(Stamp)
 
 // `line` is where the show file draws it, and `moved` is how far `fit` has taken it from there.
-pub data Layer { line: Int, shape: Shape, moved: Shift = Shift { columns: 0, rows: 0 } }
+pub data Layer { line: Int, shape: Shape, moved: Shift = unmoved }
 
 // The layers are in the order in which they're drawn, so the last is on top.
 pub data Picture { layers: List<Layer> = [] }

@@ -1,7 +1,7 @@
 // A show is a series of numbered cues, each of which says what the whole stand looks like until
 // the next. `Show.track` is the definition of the design that the cards have to reproduce.
 import ./cards { Seconds }
-import ./figures { Reach }
+import ./moves { Reach }
 import ./pairing { Pairs }
 import ./palette { Color, Palette }
 import ./picture { Picture }

@@ -1,7 +1,8 @@
 // Reads a show file. README.md describes its statements.
 import ./cards { Seconds }
-import ./figures { Outline, Reach, Stamp }
+import ./figures { Outline, Stamp }
 import ./lettering
+import ./moves { Reach }
 import ./pairing { Pairs }
 import ./palette { Palette }
 import ./picture { Layer, Picture, Shape }
@@ -65,7 +66,7 @@ fn Draft.read_statement(edit self, edit line: Line, edit following: Deque<Line>)
     }
     "text" => {
       stamps = lettering.read_text(edit line, @palette, @extent)
-      reach = figures.read_reach(edit line)
+      reach = moves.read_reach(edit line)
       @draw_stamps(line.number, stamps, reach)
     }
     "hold" => @hold(edit line)
