@@ -84,6 +84,10 @@ pub data Stamp {
   pixels: List<List<Color?>>,
 }
 
+// What a line of `text` or `art` draws, where art counts as one letter. It has a `reach` if it ends
+// with `fit`.
+pub data Letters { stamps: List<Stamp>, reach: Reach? }
+
 pub spec fn Stamp.draws(self, spot: Spot) -> Bool { @draws_at(spot.x, spot.y) }
 
 pub spec fn Stamp.draws_at(self, x: Int, y: Int) -> Bool {
@@ -194,7 +198,7 @@ pub fn read_art(
   edit following: Deque<Line>,
   colors: Palette,
   grid: Extent,
-) -> (Stamp, Reach?) {
+) -> Letters {
   scale = read_scale(edit line)
   position = read_position(edit line)
   reach = moves.read_reach(edit line)
@@ -216,7 +220,7 @@ pub fn read_art(
   width = pixels.map(row => row.size).max() else fail line.mistake("this art is empty")
   extent = Extent { width: width * scale, height: pixels.size * scale }
   corner = position.corner_for(extent, grid)
-  (Stamp { name: "the art", origin: :art, corner, scale, pixels }, reach)
+  Letters { stamps: [Stamp { name: "the art", origin: :art, corner, scale, pixels }], reach }
 }
 
 // Blanks aren't pixels, so art that's shaped by them wouldn't come out as it looks in the file.

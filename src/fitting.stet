@@ -3,12 +3,13 @@ part fitting_proofs
 
 import ./clearance { Clearance }
 import ./crowd { Crowd }
-import ./figures { Area, Origin, Stamp }
+import ./figures { Area, Letters, Origin, Stamp }
 import ./moves { Reach, Shift }
-import ./picture { Layer }
-import ./show { Show }
+import ./picture { Layer, Picture }
+import ./show { Scene, Show }
 import ./spacing { Letter, Score }
 import ./stand { Seat, Stand }
+import ./written { WrittenLine, WrittenShow }
 
 // How far a line moves down, and each of its letters to the right.
 pub data Layout { rows: Int, columns: List<Int> }
@@ -51,30 +52,34 @@ spec fn Layout.lost_at(self, i: Int, letters: [Stamp], seats: [Seat]) -> Int {
 // What fitting did to a line of the show file.
 pub data Fit { line: Int, letters: List<Origin>, layout: Layout, lost: i128, lost_as_written: i128 }
 
-// Returns what was done to each line that ends with `fit`, in the file's order.
-pub fn fit_show(edit design: Show, seating: Stand) -> List<Fit> {
-  var fits = List<Fit>()
-  if design.reaches.is_empty() { return fits }
-  fans = Crowd(seating)
-  for edit scene in design.scenes {
-    var placed = List<Layer>()
-    for written in scene.picture.layers.chunks_by(layer => layer.line) {
-      line = written[0].line
-      if design.reaches.get(line) is some(reach) {
-        fits.push(place_line(edit placed, line, stamps_in(written), reach, fans))
-      } else {
-        placed.extend(written)
+// Draws each scene's picture. Also returns what was done to each line that ends with `fit`, in the
+// file's order.
+pub fn fit_show(take as_written: WrittenShow, seating: Stand) -> (Show, List<Fit>) {
+  claim result.0.cues == (old as_written).cues
+
+  WrittenShow { title, limit, palette, pairs, extent, scenes, cues } = take as_written
+  var drawn = List<Scene>(), fits = List<Fit>()
+  var fans: Crowd? = none  // They're only counted if a line needs it.
+  for scene in take scenes {
+    var layers = List<Layer>()
+    for WrittenLine { number: line, drawing } in take scene.lines {
+      match take drawing {
+        :shape(shape) => layers.push(Layer { line, shape })
+        :letters(Letters { stamps, reach: none }) => for stamp in take stamps {
+          layers.push(Layer { line, shape: :stamp(stamp) })
+        }
+        :letters(Letters { stamps, reach: some(reach) }) => {
+          counted = fans.take() else Crowd(seating)
+          fits.push(place_line(edit layers, line, stamps, reach, counted))
+          fans = counted
+        }
       }
     }
 
-    scene.picture.layers = placed
+    drawn.push(Scene { name: scene.name, picture: Picture { layers } })
   }
 
-  fits
-}
-
-fn stamps_in(layers: [Layer]) -> List<Stamp> {
-  layers.filter_map(layer => if layer.shape is :stamp(stamp) { some(stamp) } else { none })
+  (Show { title, limit, palette, pairs, extent, scenes: drawn, cues }, fits)
 }
 
 // Fits a line, and draws it over the layers that come before it in its scene.

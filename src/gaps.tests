@@ -1,9 +1,9 @@
 import server/scenarios
-import ./samples { Files, picture_of, scene_of, show_of, stand_of }
+import ./samples { Files, picture_of, scene_of, show_on, stand_of }
 
 fn warnings_for(layers: Str, layout: Str) -> List<Text> {
   seating = stand_of(layout)
-  design = show_of(scene_of(layers), seating.extent.width, seating.extent.height)
+  design = show_on(seating, scene_of(layers))
   warnings(design, seating).map(warning => warning.message)
 }
 
@@ -73,7 +73,7 @@ test "wherever a letter is put, there's a warning exactly if the fans show less 
   for column in 1..=15 {
     for row in 1..=13 {
       layers = "text {letter} verde at {column} {row}"
-      design = show_of(scene_of(layers), 14, 12)
+      design = show_on(seating, scene_of(layers))
       shown = seating.usable_seats().count(seat => design.track(seat.spot)[0] is not none)
       expect warnings_for(layers, layout).is_empty() == (shown == ink)
     }

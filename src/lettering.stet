@@ -1,6 +1,7 @@
 // Sets words in capitals that are seven pixels tall, with the accents of Portuguese.
 import unicode
-import ./figures { Stamp }
+import ./figures { Letters, Stamp }
+import ./moves
 import ./palette { Color, Palette }
 import ./script { Line }
 import ./stand { Extent, Spot }
@@ -71,9 +72,9 @@ fn as_seen(typed: Str) -> Text? {
   if seen.is_blank() { none } else { seen }
 }
 
-// Reads the rest of a line such as `text "VAMOS" branco scale 2 at 5 3`. Each letter is a stamp of
-// its own, so that a warning can name it and `fit` can move it. A space has none.
-pub fn read_text(edit line: Line, colors: Palette, grid: Extent) -> List<Stamp> {
+// Reads the rest of a line such as `text "VAMOS" branco scale 2 at 5 3 fit 4 2`. Each letter is a
+// stamp of its own, so that a warning can name it and `fit` can move it. A space has none.
+pub fn read_text(edit line: Line, colors: Palette, grid: Extent) -> Letters {
   words = unicode.upper(line.value("the words", as_seen))
   color = colors.read_color(edit line)
   scale = figures.read_scale(edit line)
@@ -104,5 +105,5 @@ pub fn read_text(edit line: Line, colors: Palette, grid: Extent) -> List<Stamp> 
     x += (glyph.width() + letter_spacing) * scale
   }
 
-  stamps
+  Letters { stamps, reach: moves.read_reach(edit line) }
 }

@@ -65,8 +65,8 @@ fn explain(rush: TooFast, design: Show, seating: Stand) -> Mistake {
 fn load(stand_path: cli.File, show_path: cli.File) -> Job {
   (stand_text, show_text) = (read_file(stand_path), read_file(show_path))
   seating = stand.parse(stand_text) catch e { fail invalid(stand_path, e) }
-  var design = show_file.parse(show_text, seating.extent) catch e { fail invalid(show_path, e) }
-  fits = fitting.fit_show(edit design, seating)
+  written = show_file.parse(show_text, seating.extent) catch e { fail invalid(show_path, e) }
+  (design, fits) = fitting.fit_show(written, seating)
   compiled = plan.compile(design, seating.usable_seats()) catch rush {
     fail invalid(show_path, explain(rush, design, seating))
   }

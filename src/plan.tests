@@ -1,9 +1,9 @@
 import tasks
-import ./samples { show_of, stand_of }
+import ./samples { show_on, stand_of }
 
 fn plan_of(scenes: Str, layout: Str) -> Plan {
   seating = stand_of(layout)
-  compile(show_of(scenes, seating.extent.width, seating.extent.height), seating.usable_seats())
+  compile(show_on(seating, scenes), seating.usable_seats())
 }
 
 test "seats with the same instructions share a card, and an aisle takes its share of the design" {

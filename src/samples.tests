@@ -2,11 +2,12 @@
 import tasks
 import server/scenarios { CommandResult, run_command, write_file }
 import ./figures { Stamp }
+import ./fitting
 import ./main as program
 import ./script { Mistake }
 import ./show { Show }
 import ./show_file
-import ./stand { Extent, Spot, Stand }
+import ./stand { Spot, Stand }
 
 // Unless a test gives a whole file, its layout starts at line 2 and its statements at line 7.
 const stand_heading = "stand Norte\n"
@@ -51,8 +52,13 @@ pub fn Files.output_of(self, arguments: Str, stderr: Str = "") -> Text {
 
 pub fn stand_of(layout: Str) -> Stand { stand.parse(stand_heading + layout) }
 
-pub fn show_of(scenes: Str, width: Int, height: Int) -> Show {
-  show_file.parse(show_heading + scenes, Extent { width, height })
+pub fn show_on(seating: Stand, statements: Str) -> Show {
+  fitting.fit_show(show_file.parse(show_heading + statements, seating.extent), seating).0
+}
+
+// The show on a stand that has a seat at every spot.
+pub fn show_of(statements: Str, width: Int, height: Int) -> Show {
+  show_on(stand_of("rows {height}-1 seats {width}"), statements)
 }
 
 // Draws each cue of the design in the colors' letters, with a space between rows.
@@ -88,8 +94,8 @@ pub fn mistake_in(
   layout: Str = "rows 10-1 seats 10",
 ) -> Mistake? {
   tasks.isolated(limits: tasks.Limits { memory: 64 << 20 }, () => {
-    Extent { width, height } = stand_of(layout).extent catch e { return some(e) }
-    _ = show_of(statements, width, height) catch e { return some(e) }
+    seating = stand_of(layout) catch e { return some(e) }
+    _ = show_on(seating, statements) catch e { return some(e) }
     none
   })
 }

@@ -1,7 +1,6 @@
 // A show is a series of numbered cues, each of which says what the whole stand looks like until
 // the next. `Show.track` is the definition of the design that the cards have to reproduce.
 import ./cards { Seconds }
-import ./moves { Reach }
 import ./pairing { Pairs }
 import ./palette { Color, Palette }
 import ./picture { Picture }
@@ -31,7 +30,6 @@ pub data Show {
   extent: Extent,
   scenes: List<Scene>,
   cues: List<Cue>,
-  reaches: Map<Int, Reach>,  // The lines of the show file that end with `fit`.
 }
 
 // What the design shows at a spot, at each cue.

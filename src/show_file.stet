@@ -1,15 +1,15 @@
 // Reads a show file. README.md describes its statements.
 import ./cards { Seconds }
-import ./figures { Outline, Stamp }
+import ./figures { Outline }
 import ./lettering
-import ./moves { Reach }
 import ./pairing { Pairs }
 import ./palette { Palette }
-import ./picture { Layer, Picture, Shape }
+import ./picture
 import ./script { Count, Line, Mistake }
-import ./show { Cue, Effect, Interval, Scene, Show, Wave }
+import ./show { Cue, Effect, Interval, Wave }
 import ./stand { Extent }
 import ./sweep { Direction, Edge }
+import ./written { Drawing, WrittenLine, WrittenScene, WrittenShow }
 
 const max_cues = 10_000
 
@@ -20,16 +20,15 @@ type Draft {
   limit: Interval? = none,
   palette: Palette = Palette(),
   pairs: Pairs = Pairs(),
-  scenes: List<Scene> = [],
+  scenes: List<WrittenScene> = [],
   scene_line: Int = 0,
   cues: List<Cue> = [],
   clock: Seconds = 0,
-  reaches: Map<Int, Reach> = Map(),
 }
   claim @cues.size < max_cues  // There's room for the last cue, which lowers the sheets.
 
-// Reads a show for a stand of this extent. Its lettering is as written, and not yet fitted.
-pub fn parse(text: Str, extent: Extent) -> Show {
+// Reads a show for a stand of this extent.
+pub fn parse(text: Str, extent: Extent) -> WrittenShow {
   claim if succeeds { result.cues.size <= 10_000 }
 
   var draft = Draft { extent }, lines = script.lines(text)
@@ -55,20 +54,14 @@ fn Draft.read_statement(edit self, edit line: Line, edit following: Deque<Line>)
     "color" => @palette.declare(edit line)
     "pair" => @pairs.declare(edit line, @palette)
     "scene" => @start_scene(edit line)
-    "fill" => @draw(line.number, :fill(@palette.read_paint(edit line)))
-    "stripes" => @draw(line.number, :stripes(picture.read_stripes(edit line, @palette)))
+    "fill" => @draw(line.number, :shape(:fill(@palette.read_paint(edit line))))
+    "stripes" => @draw(line.number, :shape(:stripes(picture.read_stripes(edit line, @palette))))
     "box" => @draw_figure(edit line, :box)
     "oval" => @draw_figure(edit line, :oval)
     "diamond" => @draw_figure(edit line, :diamond)
-    "art" => {
-      (stamp, reach) = figures.read_art(edit line, edit following, @palette, @extent)
-      @draw_stamps(line.number, [stamp], reach)
-    }
-    "text" => {
-      stamps = lettering.read_text(edit line, @palette, @extent)
-      reach = moves.read_reach(edit line)
-      @draw_stamps(line.number, stamps, reach)
-    }
+    "art" =>
+      @draw(line.number, :letters(figures.read_art(edit line, edit following, @palette, @extent)))
+    "text" => @draw(line.number, :letters(lettering.read_text(edit line, @palette, @extent)))
     "hold" => @hold(edit line)
     "wipe" => @wipe(edit line)
     "wave" => @wave(edit line)
@@ -91,7 +84,7 @@ fn parse_seconds(word: Str) -> Interval? {
 
 fn Draft.start_scene(edit self, edit line: Line) {
   @check_scene_is_shown()
-  @scenes.push(Scene { name: line.word("the scene's name"), picture: Picture {} })
+  @scenes.push(WrittenScene { name: line.word("the scene's name") })
   @scene_line = line.number
 }
 
@@ -107,22 +100,18 @@ fn Draft.check_scene_is_shown(self) {
   }
 }
 
-fn Draft.draw(edit self, line: Int, take shape: Shape) {
+fn Draft.draw(edit self, line: Int, take drawing: Drawing) {
   scene = @current_scene(line)
   if @is_scene_shown() {
     fail Mistake { line, message: "this scene is already showing: start a new one to draw more" }
   }
 
-  @scenes[scene].picture.layers.push(Layer { line, shape })
+  @scenes[scene].lines.push(WrittenLine { number: line, drawing })
 }
 
 fn Draft.draw_figure(edit self, edit line: Line, outline: Outline) {
-  @draw(line.number, :figure(figures.read_figure(edit line, outline, @palette, @extent)))
-}
-
-fn Draft.draw_stamps(edit self, line: Int, take stamps: List<Stamp>, reach: Reach?) {
-  for stamp in take stamps { @draw(line, :stamp(stamp)) }
-  if reach is some(given) { @reaches[line] = given }
+  figure = figures.read_figure(edit line, outline, @palette, @extent)
+  @draw(line.number, :shape(:figure(figure)))
 }
 
 fn Draft.hold(edit self, edit line: Line) {
@@ -188,13 +177,13 @@ fn Draft.wait(edit self, line: Line, length: Interval) {
   @clock = @clock.checked_add(length) else fail line.mistake("the show is too long to time")
 }
 
-fn Draft.finish(self) -> Show {
+fn Draft.finish(take self) -> WrittenShow {
   @check_scene_is_shown()
   title = @title else fail script.missing("show Final")
   limit = @limit else fail script.missing("limit 3s")
   last = @cues.last() else fail script.missing("scene Listras")
   cues = @cues + [Cue { ..last, time: @clock, effect: :end }]
-  Show {
+  WrittenShow {
     title,
     limit,
     palette: @palette,
@@ -202,6 +191,5 @@ fn Draft.finish(self) -> Show {
     extent: @extent,
     scenes: @scenes,
     cues,
-    reaches: @reaches,
   }
 }
