@@ -160,9 +160,9 @@ spec fn mentions_losses(found: [Warning], drawing: Picture, seating: Stand) -> B
 }
 
 // And each that fitting has hidden more of.
-spec fn mentions_hidden(found: [Warning], layers: [Layer], grid: Extent) -> Bool {
-  every layer, drawn in layers {
-    if hiding.is_hidden_more(layers, layer, grid) { mentions(found, drawn.line) }
+spec fn mentions_hidden(found: [Warning], drawing: Picture, grid: Extent) -> Bool {
+  every layer, drawn in drawing.layers {
+    if hiding.is_hidden_more(drawing, layer, grid) { mentions(found, drawn.line) }
   }
 }
 
@@ -203,7 +203,7 @@ fn spoiled_details(scene: Scene, seating: Stand) -> List<Warning> {
 }
 
 fn hidden_letters(scene: Scene, grid: Extent) -> List<Warning> {
-  claim mentions_hidden(result, scene.picture.layers, grid)
+  claim mentions_hidden(result, scene.picture, grid)
 
   var found = List<Warning>()
   for hidden in hiding.by_fitting(scene.picture.layers, grid) {
@@ -224,9 +224,7 @@ pub fn warnings(design: Show, seating: Stand) -> List<Warning> {
   }
 
   // If fitting hides more of a letter than was hidden as written, they're told too.
-  claim every scene in design.scenes {
-    mentions_hidden(result, scene.picture.layers, seating.extent)
-  }
+  claim every scene in design.scenes { mentions_hidden(result, scene.picture, seating.extent) }
 
   var found = List<Warning>()
   for scene in design.scenes {

@@ -4,18 +4,25 @@ part hiding_proofs
 import ./figures { Area, Point, Stamp }
 import ./moves { Shift, unmoved }
 import ./palette { Color }
-import ./picture { Layer }
+import ./picture { Layer, Picture }
 import ./stand { Extent, Spot }
 
 // How many of a layer's spots are hidden where it finally stands, and how many as it was written.
 pub data Hidden { layer: Size, now: Int, was: Int }
 
+// A letter or art as it finally stands, with how far it was moved. It's at position `layer` among
+// its scene's `layers`.
+data StampInScene { stamp: read Stamp, moved: Shift, layer: Size, layers: [Layer] }
+
+// Where a stamp is taken to be. The scene's other layers are always where they finally stand.
+type Stage = as_written | fitted
+
 // The letters and art that fitting has hidden more of, in the order in which they're drawn.
 pub fn by_fitting(layers: [Layer], grid: Extent) -> List<Hidden> {
   claim every layer, drawn in layers {
     if drawn.shape is :stamp(stamp) {
-      now = hidden_spots(stamp, unmoved, layer, layers, grid)
-      was = hidden_spots(stamp, drawn.moved, layer, layers, grid)
+      letter = StampInScene { stamp, moved: drawn.moved, layer, layers }
+      (now, was) = (letter.hidden_spots(:fitted, grid), letter.hidden_spots(:as_written, grid))
       if now > was {
         any each in result { each.layer == layer and each.now == now and each.was == was }
       }
@@ -26,11 +33,12 @@ pub fn by_fitting(layers: [Layer], grid: Extent) -> List<Hidden> {
   if layers.all(drawn => drawn.moved == unmoved) { return found }
   by_row = List.filled_by(grid.height, y => layers_in_row(layers, y))
   for layer, drawn in layers {
-    :stamp(fitted) = drawn.shape else continue
+    :stamp(stamp) = drawn.shape else continue
     if drawn.moved == unmoved { continue }
-    now = count_hidden(fitted, unmoved, layer, layers, by_row, grid)
+    letter = StampInScene { stamp, moved: drawn.moved, layer, layers }
+    now = letter.count_hidden(:fitted, by_row, grid)
     if now == 0 { continue }
-    was = count_hidden(fitted, drawn.moved, layer, layers, by_row, grid)
+    was = letter.count_hidden(:as_written, by_row, grid)
     if now > was { found.push(Hidden { layer, now, was }) }
   }
 
@@ -49,77 +57,66 @@ fn layers_in_row(layers: [Layer], y: Int) -> List<Size> {
   positions
 }
 
-// How many spots of a layer's stamp would be hidden if a move were `undone`. Only the part that's
-// on the stand is visited, since the scale can be huge.
-fn count_hidden(
-  stamp: Stamp,
-  undone: Shift,
-  layer: Size,
-  layers: [Layer],
-  by_row: [List<Size>],
-  grid: Extent,
-) -> Int {
-  proved require layer < layers.size and by_row.size == max(grid.height, 0)
-  proved require every y, in_row in by_row { is_index(in_row, layers, y) }
-  claim result == hidden_spots(stamp, undone, layer, layers, grid)
+// Only the part that's on the stand is visited, since the scale can be huge.
+fn StampInScene.count_hidden(self, stage: Stage, by_row: [List<Size>], grid: Extent) -> Int {
+  proved require @layer < @layers.size and by_row.size == max(grid.height, 0)
+  proved require every y, in_row in by_row { is_index(in_row, @layers, y) }
+  claim result == @hidden_spots(stage, grid)
 
-  Area { corner, extent } = stamp.bounds()
-  (left, top) = (corner.x - undone.columns, corner.y - undone.rows)
+  // The move that the stamp still has to make, from this stage to where it finally stands.
+  to_go = if stage is :as_written { @moved } else { unmoved }
+  Area { corner, extent } = @stamp.bounds()
+  (left, top) = (corner.x - to_go.columns, corner.y - to_go.rows)
 
   // So the spots that aren't visited add nothing.
   prove every p: Point {
-    if is_hidden_at(p.x, p.y, stamp, undone, layer, layers) {
+    if @is_hidden_at(stage, p.x, p.y) {
       left <= p.x < left + extent.width and top <= p.y < top + extent.height
     }
   } by {
-    q = Point { x: p.x + undone.columns, y: p.y + undone.rows }
-    prove stamp.draws_at(q.x, q.y)
+    q = Point { x: p.x + to_go.columns, y: p.y + to_go.rows }
+    prove @stamp.draws_at(q.x, q.y)
   }
 
   var count = 0
   for y in max(top, 0)..min(top + extent.height, grid.height) {
-    invariant count
-      == range_list(0, y).sum(done => hidden_in_row(done, grid.width, stamp, undone, layer, layers))
+    invariant count == range_list(0, y).sum(done => @hidden_in_row(stage, done, grid.width))
 
     spec above = count
     for x in max(left, 0)..min(left + extent.width, grid.width) {
-      invariant count == above + hidden_in_row(y, x, stamp, undone, layer, layers)
+      invariant count == above + @hidden_in_row(stage, y, x)
 
       spot = Spot { x, y }
-      if stamp.color_at(undone.apply(spot)) is some(color)
-          and is_hidden(spot, color, layer, layers, by_row[y]) {
+      if @stamp.color_at(to_go.apply(spot)) is some(color) and @is_hidden(spot, color, by_row[y]) {
         count += 1
       }
     }
 
     spec end = max(max(left, 0), min(left + extent.width, grid.width))
-    prove hidden_in_row(y, end, stamp, undone, layer, layers)
-        == hidden_in_row(y, grid.width, stamp, undone, layer, layers) by {
+    prove @hidden_in_row(stage, y, end) == @hidden_in_row(stage, y, grid.width) by {
       if end <= grid.width {
-        same_in_row(y, end, grid.width, stamp, undone, layer, layers)
+        same_in_row(self, stage, y, end, grid.width)
       } else {
-        same_in_row(y, 0, end, stamp, undone, layer, layers)
-        same_in_row(y, 0, grid.width, stamp, undone, layer, layers)
+        same_in_row(self, stage, y, 0, end)
+        same_in_row(self, stage, y, 0, grid.width)
       }
     }
   }
 
   prove every y in 0..grid.height {
-    if not (top <= y < top + extent.height) {
-      hidden_in_row(y, grid.width, stamp, undone, layer, layers) == 0
-    }
+    if not (top <= y < top + extent.height) { @hidden_in_row(stage, y, grid.width) == 0 }
   }
 
   count
 }
 
-// The other letters of the layer's own line play no part.
-fn is_hidden(spot: Spot, color: Color, layer: Size, layers: [Layer], in_row: [Size]) -> Bool {
-  proved require layer < layers.size and is_index(in_row, layers, spot.y)
-  claim result == hides(layers, layer, spot, color)
+// The other letters of the stamp's own line play no part.
+fn StampInScene.is_hidden(self, spot: Spot, color: Color, in_row: [Size]) -> Bool {
+  proved require @layer < @layers.size and is_index(in_row, @layers, spot.y)
+  claim result == hides(@layers, @layer, spot, color)
 
-  line = layers[layer].line
-  top = in_row.last_where(at => layers[at].line != line and layers[at].shape.covers(spot))
+  line = @layers[@layer].line
+  top = in_row.last_where(at => @layers[at].line != line and @layers[at].shape.covers(spot))
     else return false
-  top > layer or layers[top].shape.color_at(spot) == color
+  top > @layer or @layers[top].shape.color_at(spot) == color
 }

@@ -23,47 +23,34 @@ spec fn hides(layers: [Layer], layer: Int, spot: Spot, color: Color) -> Bool {
     }
 }
 
-spec fn is_hidden_at(
-  x: Int,
-  y: Int,
-  stamp: Stamp,
-  undone: Shift,
-  layer: Int,
-  layers: [Layer],
-) -> Bool {
+spec fn StampInScene.pixel_at(self, stage: Stage, x: Int, y: Int) -> Color? {
+  match stage {
+    :as_written => @stamp.pixel_at(x + @moved.columns, y + @moved.rows)
+    :fitted => @stamp.pixel_at(x, y)
+  }
+}
+
+spec fn StampInScene.is_hidden_at(self, stage: Stage, x: Int, y: Int) -> Bool {
   0 <= x <= Int.max_value()
     and 0 <= y <= Int.max_value()
-    and stamp.pixel_at(x + undone.columns, y + undone.rows) is some(color)
-    and hides(layers, layer, Spot { x, y }, color)
+    and @pixel_at(stage, x, y) is some(color)
+    and hides(@layers, @layer, Spot { x, y }, color)
 }
 
-spec fn hidden_in_row(
-  y: Int,
-  width: Int,
-  stamp: Stamp,
-  undone: Shift,
-  layer: Int,
-  layers: [Layer],
-) -> Int {
-  range_list(0, width).count(x => is_hidden_at(x, y, stamp, undone, layer, layers))
+spec fn StampInScene.hidden_in_row(self, stage: Stage, y: Int, width: Int) -> Int {
+  range_list(0, width).count(x => @is_hidden_at(stage, x, y))
 }
 
-spec fn hidden_spots(
-  stamp: Stamp,
-  undone: Shift,
-  layer: Int,
-  layers: [Layer],
-  grid: Extent,
-) -> Int {
-  range_list(0, grid.height).sum(y => hidden_in_row(y, grid.width, stamp, undone, layer, layers))
+spec fn StampInScene.hidden_spots(self, stage: Stage, grid: Extent) -> Int {
+  range_list(0, grid.height).sum(y => @hidden_in_row(stage, y, grid.width))
 }
 
 // The layer is a letter or art that has more hidden spots than it had as written.
-pub spec fn is_hidden_more(layers: [Layer], layer: Int, grid: Extent) -> Bool {
-  layers.get(layer) is some(drawn)
-    and drawn.shape is :stamp(stamp)
-    and hidden_spots(stamp, unmoved, layer, layers, grid)
-      > hidden_spots(stamp, drawn.moved, layer, layers, grid)
+pub spec fn is_hidden_more(drawing: Picture, layer: Int, grid: Extent) -> Bool {
+  drawn = drawing.layers.get(layer) else return false
+  :stamp(stamp) = drawn.shape else return false
+  letter = StampInScene { stamp, moved: drawn.moved, layer, layers: drawing.layers }
+  letter.hidden_spots(:fitted, grid) > letter.hidden_spots(:as_written, grid)
 }
 
 // In order, and with every layer that spans the row.
@@ -77,21 +64,10 @@ spec fn is_index(in_row: [Size], layers: [Layer], y: Int) -> Bool {
 }
 
 // A row's count doesn't change over a stretch that has no hidden spot.
-proof fn same_in_row(
-  y: Int,
-  a: Int,
-  b: Int,
-  stamp: Stamp,
-  undone: Shift,
-  layer: Int,
-  layers: [Layer],
-) {
-  require every x in min(a, b)..max(a, b) { not is_hidden_at(x, y, stamp, undone, layer, layers) }
-  claim hidden_in_row(y, a, stamp, undone, layer, layers)
-    == hidden_in_row(y, b, stamp, undone, layer, layers)
+proof fn same_in_row(letter: StampInScene, stage: Stage, y: Int, a: Int, b: Int) {
+  require every x in min(a, b)..max(a, b) { not letter.is_hidden_at(stage, x, y) }
+  claim letter.hidden_in_row(stage, y, a) == letter.hidden_in_row(stage, y, b)
   decreases max(a, b) - min(a, b)
 
-  if a != b {
-    same_in_row(y, min(a, b), max(a, b) - 1, stamp, undone, layer, layers)
-  }
+  if a != b { same_in_row(letter, stage, y, min(a, b), max(a, b) - 1) }
 }
