@@ -1,6 +1,7 @@
 // Finds the moves that would put a letter on or beside earlier text. It compares whole blocks, so
 // the scale doesn't matter, and nor does whether they're on the stand.
-import ./figures { Area, Point, Stamp }
+import ./areas { Area, Point }
+import ./figures { Stamp }
 import ./moves { Reach, Shift, unmoved }
 
 // `touches` has an entry for each move within the reach, by row and then by column.

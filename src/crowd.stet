@@ -1,5 +1,6 @@
 // Counts the spots that have no fan to hold them up, in a time that doesn't depend on the scale.
-import ./figures { Area, Point, Stamp }
+import ./areas { Area, Point }
+import ./figures { Stamp }
 import ./moves { Shift }
 import ./stand { Extent, Seat, Stand }
 

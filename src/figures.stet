@@ -1,48 +1,10 @@
 // Things that are drawn at a place on the stand: plain figures, and stamps made of pixels.
+import ./areas { Area, Point }
 import ./moves { Reach }
 import ./palette { Color, Palette }
+import ./positions
 import ./script { Count, Line }
 import ./stand { Extent, Spot }
-
-// A rectangle, by its top left corner. It may reach beyond the stand.
-pub data Area { corner: Spot, extent: Extent }
-
-pub fn Area.has(self, spot: Spot) -> Bool {
-  0 <= spot.x - @corner.x < @extent.width and 0 <= spot.y - @corner.y < @extent.height
-}
-
-// A spot with no limit on how far off the stand it is.
-pub spec data Point { x: Int, y: Int }
-
-pub spec fn Area.covers(self, x: Int, y: Int) -> Bool {
-  0 <= x - @corner.x < @extent.width and 0 <= y - @corner.y < @extent.height
-}
-
-pub fn Area.fits(self, grid: Extent) -> Bool {
-  0 <= @corner.x <= grid.width - @extent.width and 0 <= @corner.y <= grid.height - @extent.height
-}
-
-// Where a script puts a top left corner, counted from 1. With none, the thing is centered.
-pub data Position { column: Count? = none, row: Count? = none }
-
-// Reads `at 5 3` or `at center 3`, if it's there.
-pub fn read_position(edit line: Line) -> Position {
-  if not line.accept("at") { return Position {} }
-  column = read_coordinate(edit line, "center or a column")
-  row = read_coordinate(edit line, "center or a row")
-  Position { column, row }
-}
-
-fn read_coordinate(edit line: Line, wanted: Str) -> Count? {
-  if line.accept("center") { none } else { line.count(wanted) }
-}
-
-pub fn Position.corner_for(self, thing: Extent, grid: Extent) -> Spot {
-  Spot {
-    x: if @column is some(column) { column - 1 } else { (grid.width - thing.width) / 2 },
-    y: if @row is some(row) { row - 1 } else { (grid.height - thing.height) / 2 },
-  }
-}
 
 pub type Outline = box | oval | diamond
 pub data Figure { outline: Outline, area: Area, paint: Color? }
@@ -67,7 +29,7 @@ pub fn Figure.covers(self, spot: Spot) -> Bool {
 pub fn read_figure(edit line: Line, outline: Outline, colors: Palette, grid: Extent) -> Figure {
   extent = Extent { width: line.count("a width"), height: line.count("a height") }
   paint = colors.read_paint(edit line)
-  corner = read_position(edit line).corner_for(extent, grid)
+  corner = positions.read_position(edit line).corner_for(extent, grid)
   Figure { outline, area: Area { corner, extent }, paint }
 }
 
@@ -200,7 +162,7 @@ pub fn read_art(
   grid: Extent,
 ) -> Letters {
   scale = read_scale(edit line)
-  position = read_position(edit line)
+  position = positions.read_position(edit line)
   reach = moves.read_reach(edit line)
   var pixels = List<List<Color?>>(), indent: Text? = none
   loop {

@@ -1,9 +1,10 @@
 // Moves the letters of each line that ends with `fit` to where they lose the fewest spots.
 part fitting_proofs
 
+import ./areas { Area }
 import ./clearance { Clearance }
 import ./crowd { Crowd }
-import ./figures { Area, Letters, Origin, Stamp }
+import ./figures { Letters, Origin, Stamp }
 import ./moves { Reach, Shift }
 import ./picture { Layer, Picture }
 import ./show { Scene, Show }

@@ -1,7 +1,8 @@
 // Counts the spots of a letter or art that the other lines of its scene hide.
 part hiding_proofs
 
-import ./figures { Area, Point, Stamp }
+import ./areas { Area, Point }
+import ./figures { Stamp }
 import ./moves { Shift, unmoved }
 import ./palette { Color }
 import ./picture { Layer, Picture }

@@ -3,6 +3,7 @@ import unicode
 import ./figures { Letters, Stamp }
 import ./moves
 import ./palette { Color, Palette }
+import ./positions
 import ./script { Line }
 import ./stand { Extent, Spot }
 
@@ -87,7 +88,7 @@ pub fn read_text(edit line: Line, colors: Palette, grid: Extent) -> Letters {
 
   width = glyphs.sum(glyph => glyph.width() + letter_spacing) - letter_spacing
   extent = Extent { width: width * scale, height: letter_height * scale }
-  start = figures.read_position(edit line).corner_for(extent, grid)
+  start = positions.read_position(edit line).corner_for(extent, grid)
   var stamps = List<Stamp>(), x = start.x, word = 0
   for index, glyph in glyphs {
     if glyph.letter == ' ' {
