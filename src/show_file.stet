@@ -1,4 +1,5 @@
 // Reads a show file. README.md describes its statements.
+import ./art
 import ./cards { Seconds }
 import ./figures { Outline }
 import ./lettering
@@ -60,7 +61,7 @@ fn Draft.read_statement(edit self, edit line: Line, edit following: Deque<Line>)
     "oval" => @draw_figure(edit line, :oval)
     "diamond" => @draw_figure(edit line, :diamond)
     "art" =>
-      @draw(line.number, :letters(figures.read_art(edit line, edit following, @palette, @extent)))
+      @draw(line.number, :letters(art.read_art(edit line, edit following, @palette, @extent)))
     "text" => @draw(line.number, :letters(lettering.read_text(edit line, @palette, @extent)))
     "hold" => @hold(edit line)
     "wipe" => @wipe(edit line)
