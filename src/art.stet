@@ -1,9 +1,9 @@
 // Reads pixel art, which is drawn in the show file with the colors' letters.
-import ./figures { Letters, Stamp }
 import ./moves
 import ./palette { Color, Palette }
 import ./positions
 import ./script { Line }
+import ./stamps { Letters, Stamp }
 import ./stand { Extent }
 
 // Reads the rest of a line such as `art scale 2 at 5 3 fit 4 2`, and the following lines up to
@@ -14,7 +14,7 @@ pub fn read_art(
   colors: Palette,
   grid: Extent,
 ) -> Letters {
-  scale = figures.read_scale(edit line)
+  scale = stamps.read_scale(edit line)
   position = positions.read_position(edit line)
   reach = moves.read_reach(edit line)
   var pixels = List<List<Color?>>(), indent: Text? = none

@@ -1,8 +1,8 @@
 // Finds the moves that would put a letter on or beside earlier text. It compares whole blocks, so
 // the scale doesn't matter, and nor does whether they're on the stand.
 import ./areas { Area, Point }
-import ./figures { Stamp }
 import ./moves { Reach, Shift, unmoved }
+import ./stamps { Stamp }
 
 // `touches` has an entry for each move within the reach, by row and then by column.
 pub type Clearance { reach: Reach, touches: List<List<Bool>> }

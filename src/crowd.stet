@@ -1,7 +1,7 @@
 // Counts the spots that have no fan to hold them up, in a time that doesn't depend on the scale.
 import ./areas { Area, Point }
-import ./figures { Stamp }
 import ./moves { Shift }
+import ./stamps { Stamp }
 import ./stand { Extent, Seat, Stand }
 
 // `before[y][x]` is how many fans are both above row `y` and to the left of column `x`. `seats`

@@ -1,7 +1,7 @@
-import ./figures { Stamp }
 import ./model_picture { Art, Drawing, Place }
 import ./model_stand { Layout, Small, Stairs, Venue }
 import ./samples { stamps_of, stand_of }
+import ./stamps { Stamp }
 
 type Offset = Int where -6 <= it <= 6
 

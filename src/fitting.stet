@@ -4,11 +4,11 @@ part fitting_proofs
 import ./areas { Area }
 import ./clearance { Clearance }
 import ./crowd { Crowd }
-import ./figures { Letters, Origin, Stamp }
 import ./moves { Reach, Shift }
 import ./picture { Layer, Picture }
 import ./show { Scene, Show }
 import ./spacing { Letter, Score }
+import ./stamps { Letters, Origin, Stamp }
 import ./stand { Seat, Stand }
 import ./written { WrittenLine, WrittenShow }
 

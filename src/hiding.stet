@@ -2,10 +2,10 @@
 part hiding_proofs
 
 import ./areas { Area, Point }
-import ./figures { Stamp }
 import ./moves { Shift, unmoved }
 import ./palette { Color }
 import ./picture { Layer, Picture }
+import ./stamps { Stamp }
 import ./stand { Extent, Spot }
 
 // How many of a layer's spots are hidden where it finally stands, and how many as it was written.

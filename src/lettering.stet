@@ -1,10 +1,10 @@
 // Sets words in capitals that are seven pixels tall, with the accents of Portuguese.
 import unicode
-import ./figures { Letters, Stamp }
 import ./moves
 import ./palette { Color, Palette }
 import ./positions
 import ./script { Line }
+import ./stamps { Letters, Stamp }
 import ./stand { Extent, Spot }
 
 const letter_height = 7
@@ -78,7 +78,7 @@ fn as_seen(typed: Str) -> Text? {
 pub fn read_text(edit line: Line, colors: Palette, grid: Extent) -> Letters {
   words = unicode.upper(line.value("the words", as_seen))
   color = colors.read_color(edit line)
-  scale = figures.read_scale(edit line)
+  scale = stamps.read_scale(edit line)
   var glyphs = List<Glyph>()
   for letter in words.chars {
     glyphs.push(

@@ -1,9 +1,10 @@
 // A picture is a stack of layers over the stand's whole grid. It knows nothing of aisles, so a
 // design keeps its proportions across them.
-import ./figures { Figure, Stamp }
+import ./figures { Figure }
 import ./moves { Shift, unmoved }
 import ./palette { Color, Palette }
 import ./script { Count, Line }
+import ./stamps { Stamp }
 import ./stand { Spot }
 
 pub type Slant = vertical | horizontal | diagonal

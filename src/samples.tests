@@ -1,12 +1,12 @@
 // Helpers that several modules' tests share.
 import tasks
 import server/scenarios { CommandResult, run_command, write_file }
-import ./figures { Stamp }
 import ./fitting
 import ./main as program
 import ./script { Mistake }
 import ./show { Show }
 import ./show_file
+import ./stamps { Stamp }
 import ./stand { Spot, Stand }
 
 // Unless a test gives a whole file, its layout starts at line 2 and its statements at line 7.

@@ -1,9 +1,9 @@
 // A show as its file has it, line by line. `fitting.fit_show` turns it into the Show that's put on.
-import ./figures { Letters }
 import ./pairing { Pairs }
 import ./palette { Palette }
 import ./picture { Shape }
 import ./show { Cue, Interval }
+import ./stamps { Letters }
 import ./stand { Extent }
 
 pub type Drawing = shape(Shape) | letters(Letters)
