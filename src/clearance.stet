@@ -102,7 +102,9 @@ pub spec fn any_meet(letter: [Area], shift: Shift, earlier: [Area]) -> Bool {
 pub spec fn comes_near(letter: Stamp, shift: Shift, other: Stamp) -> Bool {
   any a: Point {
     any b: Point {
-      letter.draws_at(a.x, a.y) and other.draws_at(b.x, b.y) and are_near(a, shift, b)
+      letter.pixel_at(a.x, a.y) is not none
+        and other.pixel_at(b.x, b.y) is not none
+        and are_near(a, shift, b)
     }
   }
 }
@@ -130,7 +132,9 @@ pub proof fn blocks_touch_as_spots_do(
     b = nearest(obstacle, a.x + shift.columns, a.y + shift.rows)
 
     // Where two blocks meet, their nearest spots touch.
-    prove letter.draws_at(a.x, a.y) and other.draws_at(b.x, b.y) and are_near(a, shift, b)
+    prove letter.pixel_at(a.x, a.y) is not none
+      and other.pixel_at(b.x, b.y) is not none
+      and are_near(a, shift, b)
   }
 }
 

@@ -114,7 +114,7 @@ pub fn Crowd.lost(self, blocks: [Area], shift: Shift) -> i128 {
 // The spots that a stamp draws once it's moved, less those of them that have a fan.
 pub spec fn spots_lost(stamp: Stamp, columns: Int, rows: Int, seats: [Seat]) -> Int {
   stamp.ink() * stamp.scale * stamp.scale
-    - seats.count(seat => stamp.draws_at(seat.spot.x - columns, seat.spot.y - rows))
+    - seats.count(seat => stamp.pixel_at(seat.spot.x - columns, seat.spot.y - rows) is not none)
 }
 
 spec fn seats_under(block: Area, shift: Shift, seats: [Seat]) -> Int {
@@ -138,6 +138,6 @@ proof fn blocks_add_up(stamp: Stamp, blocks: [Area], shift: Shift, seats: [Seat]
     seats,
     (block, seat) => Int(block.covers(seat.spot.x - shift.columns, seat.spot.y - shift.rows)),
     block => seats_under(block, shift, seats),
-    seat => Int(stamp.draws_at(seat.spot.x - shift.columns, seat.spot.y - shift.rows)),
+    seat => Int(stamp.pixel_at(seat.spot.x - shift.columns, seat.spot.y - shift.rows) is not none),
   )
 }

@@ -143,7 +143,9 @@ spec fn mentions(found: [Warning], line: Int) -> Bool {
 spec fn mentions_overhangs(found: [Warning], layers: [Layer], grid: Extent) -> Bool {
   every drawn in layers {
     every spot: Spot {
-      if drawn.shape is :stamp(stamp) and stamp.draws(spot) and not grid.has(spot) {
+      if drawn.shape is :stamp(stamp)
+          and stamp.pixel_at(spot.x, spot.y) is not none
+          and not grid.has(spot) {
         mentions(found, drawn.line)
       }
     }

@@ -76,7 +76,7 @@ fn StampInScene.count_hidden(self, stage: Stage, by_row: [List<Size>], grid: Ext
     }
   } by {
     q = Point { x: p.x + to_go.columns, y: p.y + to_go.rows }
-    prove @stamp.draws_at(q.x, q.y)
+    prove @stamp.pixel_at(q.x, q.y) is not none
   }
 
   var count = 0

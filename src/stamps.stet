@@ -22,13 +22,7 @@ pub data Stamp {
 // with `fit`.
 pub data Letters { stamps: List<Stamp>, reach: Reach? }
 
-pub spec fn Stamp.draws(self, spot: Spot) -> Bool { @draws_at(spot.x, spot.y) }
-
-pub spec fn Stamp.draws_at(self, x: Int, y: Int) -> Bool {
-  @pixels.get((y - @corner.y).floor_div(@scale)) is some(row)
-    and row.get((x - @corner.x).floor_div(@scale)) is some(some(_))
-}
-
+// The color that it draws at a point, if any.
 pub spec fn Stamp.pixel_at(self, x: Int, y: Int) -> Color? {
   row = try @pixels.get((y - @corner.y).floor_div(@scale))
   try row.get((x - @corner.x).floor_div(@scale))
@@ -44,12 +38,11 @@ pub spec fn Stamp.is_made_of(self, blocks: [Area]) -> Bool {
       block.extent.width == @scale and block.extent.height == @scale
     })
     and every p: Point {
-      blocks.count(block => block.covers(p.x, p.y)) == Int(@draws_at(p.x, p.y))
+      blocks.count(block => block.covers(p.x, p.y)) == Int(@pixel_at(p.x, p.y) is not none)
     }
 }
 
 pub fn Stamp.color_at(self, spot: Spot) -> Color? {
-  claim (result is not none) == @draws(spot)
   claim result == @pixel_at(spot.x, spot.y)
 
   row = try @pixels.get((spot.y - @corner.y).floor_div(@scale))
@@ -59,7 +52,7 @@ pub fn Stamp.color_at(self, spot: Spot) -> Color? {
 // A rectangle that has all of its pixels.
 pub fn Stamp.bounds(self) -> Area {
   claim every p: Point {
-    if @draws_at(p.x, p.y) { result.covers(p.x, p.y) }
+    if @pixel_at(p.x, p.y) is not none { result.covers(p.x, p.y) }
   }
 
   width = @pixels.map(row => row.size).max() else 0
@@ -70,7 +63,7 @@ pub fn Stamp.bounds(self) -> Area {
 pub fn Stamp.fits(self, grid: Extent) -> Bool {
   // If it's said to fit, then nothing that it draws is cut off.
   claim every spot: Spot {
-    if result and @draws(spot) { grid.has(spot) }
+    if result and @pixel_at(spot.x, spot.y) is not none { grid.has(spot) }
   }
 
   extent = Extent { width: @scale, height: @scale }
@@ -101,7 +94,7 @@ pub fn Stamp.blocks(self) -> List<Area> {
           + row[..x].count(each => each is not none)
       invariant every p: Point {
         blocks.count(block => block.covers(p.x, p.y)) == Int(
-          @draws_at(p.x, p.y)
+          @pixel_at(p.x, p.y) is not none
             and ((p.y - @corner.y).floor_div(@scale), (p.x - @corner.x).floor_div(@scale)) < (y, x)
         )
       }
