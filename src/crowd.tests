@@ -2,6 +2,7 @@ import ./model_picture { Art, Drawing, Place }
 import ./model_stand { Layout, Small, Stairs, Venue }
 import ./samples { stamps_of, stand_of }
 import ./stamps { Stamp }
+import ./stand_file
 
 type Offset = Int where -6 <= it <= 6
 
@@ -38,5 +39,6 @@ test "the spots that are lost are those that no fan shows" (
   colors = "color 0 a #000000\ncolor 1 b #000001\ncolor 2 c #000002\n"
     + "color 3 d #000003\ncolor 4 e #000004\n"
   blocks = stamps_of(colors + drawing.source())[0].blocks()
-  expect Crowd(stand.parse(venue.file)).lost(blocks, Shift { columns, rows }) == spots.size - shown
+  expect Crowd(stand_file.parse(venue.file)).lost(blocks, Shift { columns, rows })
+    == spots.size - shown
 }

@@ -15,6 +15,7 @@ import ./show { Show }
 import ./show_file
 import ./slips
 import ./stand { Stand }
+import ./stand_file
 import ./wording
 
 // Turns an animated design for a stand into a cue card and a packet of sheets for every seat.
@@ -64,7 +65,7 @@ fn explain(rush: TooFast, design: Show, seating: Stand) -> Mistake {
 
 fn load(stand_path: cli.File, show_path: cli.File) -> Job {
   (stand_text, show_text) = (read_file(stand_path), read_file(show_path))
-  seating = stand.parse(stand_text) catch e { fail invalid(stand_path, e) }
+  seating = stand_file.parse(stand_text) catch e { fail invalid(stand_path, e) }
   written = show_file.parse(show_text, seating.extent) catch e { fail invalid(show_path, e) }
   (design, fits) = fitting.fit_show(written, seating)
   compiled = plan.compile(design, seating.usable_seats()) catch rush {

@@ -8,6 +8,7 @@ import ./show { Show }
 import ./show_file
 import ./stamps { Stamp }
 import ./stand { Spot, Stand }
+import ./stand_file
 
 // Unless a test gives a whole file, its layout starts at line 2 and its statements at line 7.
 const stand_heading = "stand Norte\n"
@@ -50,7 +51,7 @@ pub fn Files.output_of(self, arguments: Str, stderr: Str = "") -> Text {
   result.stdout
 }
 
-pub fn stand_of(layout: Str) -> Stand { stand.parse(stand_heading + layout) }
+pub fn stand_of(layout: Str) -> Stand { stand_file.parse(stand_heading + layout) }
 
 pub fn show_on(seating: Stand, statements: Str) -> Show {
   fitting.fit_show(show_file.parse(show_heading + statements, seating.extent), seating).0

@@ -3,9 +3,9 @@ import ./samples { Files, mistake_in, spellings, stand_of }
 
 // Draws each row with its seats' numbers, a dot for no seat and an x for an unusable one.
 fn sketch(layout: Str) -> List<Text> {
-  stand = stand_of(layout)
-  stand.rows.map(row => {
-    var cells: List<Text> = List.filled(stand.extent.width, ".")
+  seating = stand_of(layout)
+  seating.rows.map(row => {
+    var cells: List<Text> = List.filled(seating.extent.width, ".")
     for seat in row.seats {
       cells[seat.spot.x] = if seat.is_usable { "{seat.number}" } else { "x" }
     }
