@@ -1,5 +1,6 @@
 // Reads a stand file. README.md describes its statements.
-import ./script { Count, Line, Mistake }
+import ./ranges { Range, RowNames }
+import ./script { Line, Mistake }
 import ./stand { Row, Seat, Spot, Stand }
 
 const max_columns = 2000
@@ -18,21 +19,13 @@ pub fn parse(text: Str) -> Stand {
     invariant are_laid_out(rows)
 
     var line = lines.pop_front() else break
-    match line.word("a statement") {
-      "stand" => {
-        if name is not none { fail line.mistake("the stand already has a name") }
-        name = line.word("the stand's name")
-      }
-      "row" => {
-        names = RowNames.one(line.name("the row's name"))
-        add_rows(edit rows, names, edit line)
-      }
-      "rows" => {
-        names = read_row_range(edit line)
-        add_rows(edit rows, names, edit line)
-      }
-      "unusable" => mark_unusable(edit rows, edit line)
-      other => fail line.unexpected("stand, row, rows or unusable", other)
+    if line.accept("stand") {
+      if name is not none { fail line.mistake("the stand already has a name") }
+      name = line.word("the stand's name")
+    } else if line.accept("unusable") {
+      mark_unusable(edit rows, edit line)
+    } else {
+      add_rows(edit rows, edit line)
     }
 
     line.finish()
@@ -47,10 +40,21 @@ pub fn parse(text: Str) -> Stand {
   seating
 }
 
-fn add_rows(edit rows: Map<Text, List<Seat>>, names: RowNames, edit line: Line) {
+// Reads `row A` or `rows A-C`. `wanted` has all the words that could stand here.
+fn read_row_names(edit line: Line, wanted: Str) -> RowNames {
+  match line.word(wanted) {
+    "row" => RowNames.one(line.name("the row's name"))
+    "rows" => line.value("rows such as 20-1 or A-F", word => ranges.parse_rows(word, max_rows))
+    other => fail line.unexpected(wanted, other)
+  }
+}
+
+// Reads a line such as `rows A-C seats 20`.
+fn add_rows(edit rows: Map<Text, List<Seat>>, edit line: Line) {
   proved require are_laid_out(rows)
   claim are_laid_out(rows)
 
+  names = read_row_names(edit line, "stand, row, rows or unusable")
   if rows.size + names.size() > max_rows {
     fail line.mistake("a stand can have at most {max_rows} rows")
   }
@@ -89,8 +93,8 @@ fn read_columns(edit line: Line) -> Map<Int, Int> {
       }
       "seats" => {
         numbers = line.value("a count such as 20, or numbers such as 101-120", word => {
-          count = script.parse_amount(word) else return number_range(word, max_columns)
-          Range(last_number + 1, last_number + count)
+          count = script.parse_amount(word) else return ranges.parse_numbers(word, max_columns)
+          Range { first: last_number + 1, last: last_number + count }
         })
 
         check_columns(x + numbers.size(), line)
@@ -122,87 +126,36 @@ fn mark_unusable(edit rows: Map<Text, List<Seat>>, edit line: Line) {
   proved require are_laid_out(rows)
   claim are_laid_out(rows)
 
-  names: RowNames = match line.word("row or rows") {
-    "row" => :one(line.name("the row's name"))
-    "rows" => read_row_range(edit line)
-    other => fail line.unexpected("row or rows", other)
-  }
-
+  names = read_row_names(edit line, "row or rows")
   line.keyword("seats")
-  var ranges: List<Range> = [read_seat_numbers(edit line)]
-  while not line.is_done() { ranges.push(read_seat_numbers(edit line)) }
+  var listed: List<ListedSeats> = [read_listed_seats(edit line)]
+  while not line.is_done() { listed.push(read_listed_seats(edit line)) }
   for i in 0..names.size() {
     invariant are_laid_out(rows)
 
     name = names.at(i)
     edit seats = rows.get(name) else fail line.mistake("there's no row {name} above this line")
-    for numbers in ranges {
+    for ListedSeats { word, numbers } in listed {
       for j in 0..numbers.size() {
-        edit seat = seats.first_where(each => each.number == numbers.at(j))
-          else fail line.mistake("row {name} has no seat {numbers.digits_at(j)}")
+        edit seat = seats.first_where(each => each.number == numbers.at(j)) else {
+          missing = if j == 0 { first_number_in(word) } else { "{numbers.at(j)}" }
+          fail line.mistake("row {name} has no seat {missing}")
+        }
+
         seat.is_usable = false
       }
     }
   }
 }
 
-fn read_seat_numbers(edit line: Line) -> Range {
-  line.value("a seat's number, or numbers such as 7-9", word => number_range(word, max_columns))
-}
+// A word such as `7-9` in an `unusable` line, and the seats that it stands for.
+data ListedSeats { word: Text, numbers: Range }
 
-// The rows that a line is about. Numbers are padded with zeros to `length`, and a range of letters
-// holds their codes.
-type RowNames = one(Text) | numbers(Range, length: Size) | letters(Range)
-
-fn RowNames.size(self) -> Int {
-  match self {
-    :one(_) => 1
-    :numbers(range, _) | :letters(range) => range.size()
-  }
-}
-
-fn RowNames.at(self, i: Int) -> Text {
-  match self {
-    :one(name) => name
-    :numbers(range, length) => range.digits_at(i).pad_start(length, '0')
-    :letters(range) => "{Char(u8(range.at(i)))}"
-  }
-}
-
-fn read_row_range(edit line: Line) -> RowNames {
-  line.value("rows such as 20-1 or A-F", word => {
-    if not word.has('-') { return none }  // A lone number would look like a count.
-    numbers = number_range(word, max_rows) else return letter_range(word)
-    padded_ends = word.split('-').filter(end => end.starts_with("0"))
-    RowNames.numbers(numbers, padded_ends.map(end => end.size).max() else 0)
+fn read_listed_seats(edit line: Line) -> ListedSeats {
+  line.value("a seat's number, or numbers such as 7-9", word => {
+    ListedSeats { word, numbers: try ranges.parse_numbers(word, max_columns) }
   })
 }
 
-// Reads `7`, `7-9` or `9-7`. Its ends have to be Counts, unless it has more than `limit` numbers,
-// since then the caller has a better reason to refuse it.
-fn number_range(word: Str, limit: Int) -> Range? {
-  (from, to) = word.cut('-')
-  (first, last) = (try script.parse_amount(from), try script.parse_amount(to else from))
-  range = Range { first, last, first_digits: from[from.skip(0, "0")..] }
-  if Count.of(max(first, last)) is none and range.size() <= limit { none } else { range }
-}
-
-fn letter_range(word: Str) -> RowNames? {
-  [first, '-', last] = word.bytes else return none
-  if first is not 'A'..='Z' or last is not 'A'..='Z' { return none }
-  RowNames.letters(Range(first, last))
-}
-
-// Counts up or down from `first` to `last`, inclusive. A slip can make it too long to list, and can
-// make its first number too large for `first` to hold exactly.
-data Range { first: Int, last: Int, first_digits: Text }
-
-fn Range.new(first: Int, last: Int) -> Range { Range { first, last, first_digits: "{first}" } }
-
-fn Range.size(self) -> Int { (@last - @first).abs() + 1 }
-
-fn Range.at(self, i: Int) -> Int { @first + i * (@last - @first).sign() }
-
-fn Range.digits_at(self, i: Int) -> Text {
-  if i == 0 { @first_digits } else { "{@at(i)}" }
-}
+// A slip can make it too large for a Range to hold, and a refusal has to quote it exactly.
+fn first_number_in(word: Str) -> Text { word[word.skip(0, "0")..].cut('-').0 }
