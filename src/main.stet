@@ -4,7 +4,6 @@ import io
 import system
 import ./cue_cards
 import ./fitting { Fit }
-import ./gaps
 import ./overview
 import ./packing
 import ./phrases { Language }
@@ -16,6 +15,7 @@ import ./show_file
 import ./slips
 import ./stand { Stand }
 import ./stand_file
+import ./warnings
 import ./wording
 
 // Turns an animated design for a stand into a cue card and a packet of sheets for every seat.
@@ -78,7 +78,7 @@ fn load(stand_path: cli.File, show_path: cli.File) -> Job {
 // The cards and the packing lists have no place for warnings, so those go to standard error.
 fn load_and_warn(stand_path: cli.File, show_path: cli.File) -> Job {
   job = load(stand_path, show_path)
-  for warning in gaps.warnings(job.design, job.seating) {
+  for warning in warnings.for_show(job.design, job.seating) {
     Log.line(diagnostic("{show_path}:{warning.line}: warning: {warning.message}"))
   }
 

@@ -2,10 +2,10 @@
 // and the cues to call.
 import unicode
 import ./fitting { Fit }
-import ./gaps
 import ./plan { Plan }
 import ./show { Show }
 import ./stand { Stand }
+import ./warnings
 import ./wording
 
 pub fn as_text(compiled: Plan, design: Show, seating: Stand, fits: [Fit]) -> Text {
@@ -23,9 +23,9 @@ fn summary(compiled: Plan, design: Show, seating: Stand) -> Text {
 }
 
 fn warning_list(design: Show, seating: Stand) -> Text {
-  warnings = gaps.warnings(design, seating)
-  var text = "WARNINGS: {warnings.size}\n"
-  for warning in warnings { text.add("  line {warning.line}: {warning.message}\n") }
+  found = warnings.for_show(design, seating)
+  var text = "WARNINGS: {found.size}\n"
+  for warning in found { text.add("  line {warning.line}: {warning.message}\n") }
   text
 }
 

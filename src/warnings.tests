@@ -4,7 +4,7 @@ import ./samples { Files, picture_of, scene_of, show_on, stand_of }
 fn warnings_for(layers: Str, layout: Str) -> List<Text> {
   seating = stand_of(layout)
   design = show_on(seating, scene_of(layers))
-  warnings(design, seating).map(warning => warning.message)
+  for_show(design, seating).map(warning => warning.message)
 }
 
 const aisle_at_column_9 = "rows 7-1 seats 8 aisle 1 seats 6"
