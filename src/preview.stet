@@ -68,26 +68,26 @@ pub fn as_svg(compiled: Plan, design: Show) -> Text {
 }
 
 // Neighbors in a row who show the same thing, which are drawn as one rectangle.
-data Run { x: Int, y: Int, width: Int, shown: Color? }
+data Bar { x: Int, y: Int, width: Int, shown: Color? }
 
 fn draw_seats(compiled: Plan, design: Show, cue: Size) -> List<Html> {
-  var runs = List<Run>()
+  var bars = List<Bar>()
   for given in compiled.assignments {
     (spot, shown) = (given.seat.spot, shown_by(compiled, given, cue))
-    if edit runs.last() is some(run)
-        and (run.x + run.width, run.y) == (spot.x, spot.y)
-        and run.shown == shown {
-      run.width += 1
+    if edit bars.last() is some(bar)
+        and (bar.x + bar.width, bar.y) == (spot.x, spot.y)
+        and bar.shown == shown {
+      bar.width += 1
     } else {
-      runs.push(Run { x: spot.x, y: spot.y, width: 1, shown })
+      bars.push(Bar { x: spot.x, y: spot.y, width: 1, shown })
     }
   }
 
   var rectangles = List<Html>()
-  for run in runs {
-    fill: Str = if run.shown is some(color) { design.palette.inks[color].hex } else { crowd }
+  for bar in bars {
+    fill: Str = if bar.shown is some(color) { design.palette.inks[color].hex } else { crowd }
     rectangles.push(
-      "<rect x='{run.x}' y='{run.y}' width='{run.width}' height='0.9' fill='{fill}'/>\n"
+      "<rect x='{bar.x}' y='{bar.y}' width='{bar.width}' height='0.9' fill='{fill}'/>\n"
     )
   }
 

@@ -1,6 +1,6 @@
-// Pairs colors onto two-sided sheets. The show's own pairs come first. `choose_stock` proposes the
-// other kinds of sheet to print, and `pack` makes a complete and smallest packet whatever was
-// proposed.
+// Puts colors onto two-sided sheets. A pair is always one of the show's `pair` lines, and those
+// come first. `choose_stock` proposes the other kinds of sheet to print, and `pack` makes a
+// complete and smallest packet whatever was proposed.
 import ./pairing { Pairs }
 import ./palette { Color }
 
@@ -14,45 +14,46 @@ pub data Demand { colors: List<Color>, seats: Size }
 
 // Chooses kinds of sheet that many packets can share, since each kind is another print run. They're
 // in the order in which `pack` should try them.
-pub fn choose_stock(take unpaired: List<Demand>, pairs: Pairs) -> List<Sheet> {
-  for edit demand in unpaired { _ = set_aside(edit demand.colors, pairs) }
+pub fn choose_stock(take unmet: List<Demand>, pairs: Pairs) -> List<Sheet> {
+  for edit demand in unmet { _ = set_aside(edit demand.colors, pairs) }
 
   var stock = List<Sheet>()
-  while most_wanted_pair(unpaired) is some((front, back)) {
+  while most_wanted_sides(unmet) is some((front, back)) {
     stock.push(Sheet { front, back })
-    for edit demand in unpaired { _ = remove_pair(edit demand.colors, front, back) }
+    for edit demand in unmet { _ = remove_both(edit demand.colors, front, back) }
   }
 
   // Each packet has one color left at most. Those that no sheet suits yet can share one.
   var strays = List<Color>()
-  for demand in unpaired {
+  for demand in unmet {
     for color in demand.colors {
       if not stock.any(sheet => sheet.suits_odd(color, pairs)) { strays.push_unique(color) }
     }
   }
 
-  for pair in strays.chunks(2) { stock.push(Sheet { front: pair[0], back: pair.get(1) }) }
+  for sides in strays.chunks(2) { stock.push(Sheet { front: sides[0], back: sides.get(1) }) }
   stock
 }
 
-fn most_wanted_pair(demands: [Demand]) -> (Color, Color)? {
-  var seats_by_pair = Map<(Color, Color), Int>()
+// The two colors that the most seats need together, as the front and the back of a sheet.
+fn most_wanted_sides(demands: [Demand]) -> (Color, Color)? {
+  var seats_by_sides = Map<(Color, Color), Int>()
   for demand in demands {
     for front in demand.colors {
       for back in demand.colors {
         if front < back {
-          seats_by_pair.get_or_insert((front, back), 0) += demand.seats
+          seats_by_sides.get_or_insert((front, back), 0) += demand.seats
         }
       }
     }
   }
 
-  pairs = seats_by_pair.entry_list()
-  pairs.min_by(pair => (-pair.value, pair.key))?.key
+  candidates = seats_by_sides.entry_list()
+  candidates.min_by(candidate => (-candidate.value, candidate.key))?.key
 }
 
 // Removes both colors, or returns false and removes neither.
-fn remove_pair(edit colors: List<Color>, front: Color, back: Color) -> Bool {
+fn remove_both(edit colors: List<Color>, front: Color, back: Color) -> Bool {
   claim colors.size == (old colors).size - if result { 2 } else { 0 }
   claim every color in old colors {
     colors.has(color) or (result and (color == front or color == back))
@@ -97,7 +98,7 @@ fn set_aside(edit colors: List<Color>, pairs: Pairs) -> List<Sheet> {
       }
     }
 
-    if sheet.back is some(back) and remove_pair(edit colors, sheet.front, back) {
+    if sheet.back is some(back) and remove_both(edit colors, sheet.front, back) {
       taken.push(sheet)
     } else if colors.size % 2 == 1 and colors.find_where(color => sheet.has(color)) is some(at) {
       _ = colors.remove(at)
@@ -152,7 +153,7 @@ pub fn pack(colors: [Color], pairs: Pairs, stock: [Sheet]) -> List<Sheet> {
       }
     }
 
-    if sheet.back is some(back) and remove_pair(edit left, sheet.front, back) { packet.push(sheet) }
+    if sheet.back is some(back) and remove_both(edit left, sheet.front, back) { packet.push(sheet) }
   }
 
   while left.pop() is some(front) {

@@ -1,6 +1,6 @@
 import ./samples { show_of }
 
-test "the pair that most seats need is printed first" {
+test "the sheet that most seats need is printed first" {
   stock = choose_stock(
     [Demand { colors: [0, 1, 2], seats: 5 }, Demand { colors: [1, 2], seats: 1 }],
     Pairs(),
