@@ -3,8 +3,8 @@
 import ./pairing { Pairs }
 import ./palette { Color }
 import ./sheets { Sheet }
+import ./timing { Seconds }
 
-pub type Seconds = Decimal(1)
 pub type Side = front | back
 
 // One side of a sheet, which is named by its position in the packet.

@@ -1,13 +1,11 @@
 // A show is a series of numbered cues, each of which says what the whole stand looks like until
 // the next. `Show.track` is the definition of the design that the cards have to reproduce.
-import ./cards { Seconds }
 import ./pairing { Pairs }
 import ./palette { Color, Palette }
 import ./picture { Picture }
 import ./stand { Extent, Spot }
 import ./sweep { Edge }
-
-pub type Interval = Seconds where it > 0
+import ./timing { Interval, Seconds }
 
 pub data Scene { name: Text, picture: Picture }
 

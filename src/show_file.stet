@@ -1,15 +1,15 @@
 // Reads a show file. README.md describes its statements.
 import ./art
-import ./cards { Seconds }
 import ./figures { Outline }
 import ./lettering
 import ./pairing { Pairs }
 import ./palette { Palette }
 import ./picture
 import ./script { Count, Line, Mistake }
-import ./show { Cue, Effect, Interval, Wave }
+import ./show { Cue, Effect, Wave }
 import ./stand { Extent }
 import ./sweep { Direction, Edge }
+import ./timing { Interval, Seconds }
 import ./written { Drawing, WrittenLine, WrittenScene, WrittenShow }
 
 const max_cues = 10_000
@@ -50,7 +50,7 @@ fn Draft.read_statement(edit self, edit line: Line, edit following: Deque<Line>)
     }
     "limit" => {
       if @limit is not none { fail line.mistake("the show already has a limit") }
-      @limit = read_seconds(edit line)
+      @limit = timing.read_seconds(edit line)
     }
     "color" => @palette.declare(edit line)
     "pair" => @pairs.declare(edit line, @palette)
@@ -68,19 +68,6 @@ fn Draft.read_statement(edit self, edit line: Line, edit following: Deque<Line>)
     "wave" => @wave(edit line)
     other => fail line.unexpected("a statement such as scene, stripes or hold", other)
   }
-}
-
-fn read_seconds(edit line: Line) -> Interval {
-  line.value("a time above zero, such as 3s or 1.5s", parse_seconds)
-}
-
-fn parse_seconds(word: Str) -> Interval? {
-  number = try word.strip_suffix("s")
-
-  // `read` would also take a sign or an exponent.
-  if not number.bytes.all(byte => byte.is_digit() or byte == '.') { return none }
-  seconds = try Seconds.read(number)
-  if seconds > 0 { seconds } else { none }
 }
 
 fn Draft.start_scene(edit self, edit line: Line) {
@@ -116,7 +103,7 @@ fn Draft.draw_figure(edit self, edit line: Line, outline: Outline) {
 }
 
 fn Draft.hold(edit self, edit line: Line) {
-  length = read_seconds(edit line)
+  length = timing.read_seconds(edit line)
   if @is_scene_shown() { @wait(line, length) } else { @add_cue(line, :still, length) }
 }
 
@@ -127,7 +114,7 @@ fn read_speed(edit line: Line) -> Speed {
   line.keyword("by")
   stride = line.count("a distance")
   line.keyword("every")
-  Speed { stride, interval: read_seconds(edit line) }
+  Speed { stride, interval: timing.read_seconds(edit line) }
 }
 
 fn read_direction(edit line: Line) -> Direction {

@@ -1,7 +1,7 @@
 // The words and numbers that several printouts share. People count cues, cards and sheets from 1.
-import ./cards { Seconds }
 import ./palette { Palette }
 import ./sheets { Sheet }
+import ./timing { Seconds }
 
 // As in 1:05, or 1:05.5.
 pub fn clock(time: Seconds) -> Text {

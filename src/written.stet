@@ -2,9 +2,10 @@
 import ./pairing { Pairs }
 import ./palette { Palette }
 import ./picture { Shape }
-import ./show { Cue, Interval }
+import ./show { Cue }
 import ./stamps { Letters }
 import ./stand { Extent }
+import ./timing { Interval }
 
 pub type Drawing = shape(Shape) | letters(Letters)
 
