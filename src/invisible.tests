@@ -1,7 +1,6 @@
-// Characters that Unicode calls default ignorable. These tests run the real main on a simulated
-// machine.
+// Characters that Unicode calls default ignorable, which `script.lines` drops from both files.
 import server/scenarios { CommandResult }
-import ./samples { Files }
+import ./samples { Files, mistake_in, picture_of }
 
 test "direction marks and soft hyphens change nothing, in a word, in quotes or in a comment"
     with scenarios {
@@ -22,6 +21,19 @@ test "a zero-width space makes no second row or color" with scenarios {
   files = Files(layout, "{colors}scene Um\nfill verde\nhold 2s\n")
   expect files.run("packing a.stand a.show")
     == CommandResult { exit_code: 1, stderr: "mosaic: {mistake}\n" }
+}
+
+test "a heart from an emoji keyboard is the font's heart" {
+  expect picture_of("text ♥\u{fe0f} verde", 7, 7) == picture_of("text ♥ verde", 7, 7)
+}
+
+test "invisible characters are gone before a text is lettered" {
+  unseen = each("\u{fe0e}", "\u{fe0f}", "\u{200b}", "\u{200d}", "\u{ad}", "\u{feff}")
+  space = each(" ", "\t", "\u{a0}", "\u{202f}")
+  letter = each("A", "ç", "#", "♥", "★")
+  expect picture_of("text \"{unseen}{letter}{unseen}{space}!\" verde", 14, 11)
+    == picture_of("text \"{letter} !\" verde", 14, 11)
+  expect mistake_in("scene S\ntext {unseen} verde\nhold 2s")?.line == 8
 }
 
 // Default_Ignorable_Code_Point, as Unicode lists it.

@@ -64,19 +64,19 @@ fn ink_row(row: Str, color: Color) -> List<Color?> {
 }
 
 // Pasted text has spaces of several kinds.
-fn as_seen(typed: Str) -> Text? {
-  var seen = ""
+fn with_plain_spaces(typed: Str) -> Text? {
+  var plain = ""
   for letter in typed.chars {
-    seen.push_char(if letter.is_space() { ' ' } else { letter })
+    plain.push_char(if letter.is_space() { ' ' } else { letter })
   }
 
-  if seen.is_blank() { none } else { seen }
+  if plain.is_blank() { none } else { plain }
 }
 
 // Reads the rest of a line such as `text "VAMOS" branco scale 2 at 5 3 fit 4 2`. Each letter is a
 // stamp of its own, so that a warning can name it and `fit` can move it. A space has none.
 pub fn read_text(edit line: Line, colors: Palette, grid: Extent) -> Letters {
-  words = unicode.upper(line.value("the words", as_seen))
+  words = unicode.upper(line.value("the words", with_plain_spaces))
   color = colors.read_color(edit line)
   scale = stamps.read_scale(edit line)
   var glyphs = List<Glyph>()

@@ -130,17 +130,9 @@ test "each accent has its own mark" {
     """
 }
 
-test "a heart from an emoji keyboard is the font's heart" {
-  expect picture_of("text ♥\u{fe0f} verde", 7, 7) == picture_of("text ♥ verde", 7, 7)
-}
-
-test "lettering goes by what can be seen in the file" {
-  unseen = each("\u{fe0e}", "\u{fe0f}", "\u{200b}", "\u{200d}", "\u{ad}", "\u{feff}")
-  space = each(" ", "\t", "\u{a0}", "\u{202f}")
-  letter = each("A", "ç", "#", "♥", "★")
-  expect picture_of("text \"{unseen}{letter}{unseen}{space}!\" verde", 14, 11)
-    == picture_of("text \"{letter} !\" verde", 14, 11)
-  expect mistake_in("scene S\ntext {unseen} verde\nhold 2s")?.line == 8
+test "any kind of space is a space" {
+  space = each("\t", "\u{a0}", "\u{202f}")
+  expect picture_of("text \"A{space}!\" verde", 14, 11) == picture_of("text \"A !\" verde", 14, 11)
 }
 
 expect picture_of("text - verde scale 2", 8, 4) == "........ .VVVVVV. .VVVVVV. ........"
