@@ -461,3 +461,16 @@ test "the example compiles" with scenarios {
       + "(20 in an aisle), from row 21 column 27"
   )
 }
+
+const readme: Str = embed "../README.md"
+const first_stand: Str = embed "../examples/sul.stand"
+const first_show: Str = embed "../examples/oi.show"
+
+test "README.md has the first show's files, and just what they print" with scenarios {
+  files = Files { stand: first_stand, show: first_show }
+  printed = [files.output_of("check a.stand a.show"), files.output_of("cards a.stand a.show")]
+  for sample in [files.stand, files.show, printed[0], printed[1]] {
+    indented = sample.lines().map(line => if line.is_empty() { "" } else { "    {line}" })
+    expect readme.contains("\n\n{indented.join("\n")}\n\n")
+  }
+}

@@ -1,5 +1,5 @@
-// The warnings that NOTES.md calls for, worked out from the model's marks. It calls none of the
-// program's code.
+// The warnings that README.md and NOTES.md call for, worked out from the model's marks. It calls
+// none of the program's code.
 import ./model_picture { Mark, Paint }
 import ./model_stand { Venue }
 
